@@ -1,0 +1,111 @@
+// How often something is done, in days or in calendar months.
+import time { Date }
+
+// The calendar runs from the year 0 to 9999, so nothing can recur less often than this.
+const max_days = 3_652_424
+const max_months = 119_999
+
+const days_per_year = 365.2425
+
+pub type Unit = days | months
+pub type Count = Int where 1 <= it <= max_days
+
+pub data Interval { count: Count, unit: Unit } where unit is :days or count <= max_months
+
+pub Interval is Shown {
+  fn text(self) -> Text {
+    match @unit {
+      :days => @count.with_noun("day", "days")
+      :months => @count.with_noun("month", "months")
+    }
+  }
+}
+
+table unit_of_word(word: Str) -> (Unit, Int)? {
+  "d" or "day" or "days"     => (:days, 1)
+  "w" or "week" or "weeks"   => (:days, 7)
+  "m" or "month" or "months" => (:months, 1)
+  "y" or "year" or "years"   => (:months, 12)
+  else                       => none
+}
+
+// Reads a whole number and a unit, such as "90 days" or "2y".
+pub fn Interval.parse(text: Str) -> Interval? {
+  digits_end = try text.bytes.find_where(byte => not byte.is_digit())
+  number = try text[..digits_end].to_int()
+  (unit, size) = try unit_of_word(text[digits_end..].trim().lower_ascii())
+  count = try Count.of(try number.checked_mul(size))
+  if unit is :months and count > max_months { return none }
+  Interval { count, unit }
+}
+
+// Returns when work that was done on `date` is next due, or none if that's after the year 9999.
+pub fn Interval.after(self, date: Date) -> Date? {
+  match @unit {
+    :days => date.plus_days(@count)
+    :months => date.plus_months(@count)
+  }
+}
+
+// The days in the shortest run of 0 to 11 calendar months.
+const shortest_months = [0, 28, 59, 89, 120, 150, 181, 212, 242, 273, 303, 334]
+
+// Returns a number of days that's never longer than this interval, whichever date it begins on.
+pub fn Interval.safe_days(self) -> Count {
+  match @unit {
+    :days => @count
+    :months => @count / 12 * 365 + shortest_months[@count % 12]
+  }
+}
+
+pub fn Interval.times_a_year(self) -> F64 {
+  match @unit {
+    :days => days_per_year / F64(@count)
+    :months => 12.0 / F64(@count)
+  }
+}
+
+// Whenever the work was last done, it's due no later by this interval than by the other.
+pub spec fn Interval.is_no_longer_than(self, other: Interval) -> Bool {
+  every done: Date {
+    if other.after(done) is some(limit) { @after(done) is some(due) and due <= limit }
+  }
+}
+
+pub proof fn safe_days_are_no_longer(interval: Interval, days: Count) {
+  require days <= interval.safe_days()
+  claim Interval { count: days, unit: :days }.is_no_longer_than(interval)
+  prove every done: Date {
+    if interval.after(done) is some(limit) { done.plus_days(days) is some(due) and due <= limit }
+  } by {
+    safe_days_end_first(interval, days, done)
+  }
+}
+
+proof fn safe_days_end_first(interval: Interval, days: Count, done: Date) {
+  require days <= interval.safe_days()
+  claim if interval.after(done) is some(limit) {
+    done.plus_days(days) is some(due) and due <= limit
+  }
+
+  limit = interval.after(done) else return
+  time.epoch_day_round_trip(done)
+  time.epoch_day_round_trip(limit)
+  time.date_round_trip_from_day(time.epoch_day(done) + interval.count)
+  time.date_round_trip_from_day(time.epoch_day(done) + days)
+  if interval.unit is :months {
+    months_last_their_safe_days(done, limit, interval.count / 12, interval.count % 12)
+  }
+
+  due = done.plus_days(days) else return
+  time.epoch_day_is_monotonic(limit, due)
+}
+
+proof fn months_last_their_safe_days(from: Date, to: Date, years: Int, months: Int) {
+  require years >= 0, 0 <= months < 12
+  require to.year * 12 + to.month == (from.year + years) * 12 + from.month + months
+  require to.day == min(from.day, time.month_length(to.year, to.month))
+  claim time.epoch_day(to) - time.epoch_day(from) >= years * 365 + shortest_months[months] by {
+    cases months
+  }
+}

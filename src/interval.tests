@@ -1,0 +1,37 @@
+import ./helpers { date, span }
+
+test "weeks are read as days, and years as months" {
+  expect "{span("1 day")}" == "1 day"
+  expect "{span("2W")}" == "14 days"
+  expect "{span("6 Months")}" == "6 months"
+  expect "{span("2y")}" == "24 months"
+}
+
+test "anything but a positive whole number and a calendar unit is refused" {
+  text =
+    each("", "30", "days", "0 days", "-1 days", "1.5 years", "2000 hours", "3é", "1 month or so")
+  expect Interval.parse(text) is none
+}
+
+test "an interval has to fit in the calendar" {
+  expect span("3652424 days").safe_days() == 3_652_424
+  expect span("119999 months").safe_days() == 3_649_969
+  expect Interval.parse(each("3652425d", "10000y", "9223372036854775807w")) is none
+}
+
+test "a month after the 31st is the end of a shorter month" {
+  expect span("1 month").after(date("2027-01-31")) == date("2027-02-28")
+  expect span("1 year").after(date("2028-02-29")) == date("2029-02-28")
+  expect span("1 day").after(date("9999-12-31")) is none
+}
+
+test "months count as the fewest days that they ever last" {
+  interval = span("{each(1..=84)} months")
+
+  // 2100 is no leap year, so these years have the longest stretch without a leap day.
+  lengths = date("2096-01-01").through(date("2099-12-31")).filter_map(done => {
+    time.days_between(done, try done.plus_months(interval.count))
+  })
+
+  expect lengths.min() == interval.safe_days()
+}
