@@ -67,6 +67,7 @@ pub fn Interval.times_a_year(self) -> F64 {
 
 // Whenever the work was last done, it's due no later by this interval than by the other.
 pub spec fn Interval.is_no_longer_than(self, other: Interval) -> Bool {
+  opaque
   every done: Date {
     if other.after(done) is some(limit) { @after(done) is some(due) and due <= limit }
   }

@@ -1,0 +1,129 @@
+import ./helpers { date, span }
+
+fn due_on(interval: Str, due: Str) -> Task {
+  Task { name: interval, interval: span(interval), due: Date.parse(due), minutes: 60 }
+}
+
+fn outline(tasks: [Task], start: Str = "2027-02-01") -> Text {
+  plan = make(tasks, date(start), 4)
+  services = plan.services.map(service => "{service.interval} from {service.first_date}")
+  "visit {plan.services[0].first_visit}/{plan.cycle_length}: {services.join(", ")}"
+}
+
+test "due dates carry over" {
+  expect outline([due_on("30d", "2027-02-11"), due_on("90d", "2027-03-13")])
+    == "visit 2/3: 30 days from 2027-02-11, 90 days from 2027-03-13"
+}
+
+test "a task that's overdue, due on the start date or never done is in the very first visit" {
+  expect outline([due_on("30d", "2027-02-11"), due_on("90d", each("1999-01-01", "2027-02-01", ""))])
+    == "visit 3/3: 30 days from 2027-02-01, 90 days from 2027-02-01"
+}
+
+test "a plan can start at either end of the calendar" {
+  expect outline([due_on("1d", "9999-12-31"), due_on("9d", "9999-12-31")], "9999-12-31")
+    == "visit 9/9: 1 day from 9999-12-31, 9 days from 9999-12-31"
+  expect outline([due_on("1d", ""), due_on("9d", "0000-01-03")], "0000-01-01")
+    == "visit 7/9: 1 day from 0000-01-01, 9 days from 0000-01-03"
+}
+
+// The rest of this file is a model of the new system, which knows only the intervals and the
+// starting point, and walks through the visits one by one.
+data Visit { on: Date, level: Int }
+
+fn later(from: Date, interval: Interval, times: Int = 1) -> Date {
+  found = match interval.unit {
+    :days => from.plus_days(interval.count * times)
+    :months => from.plus_months(interval.count * times)
+  }
+
+  found else panic("the model stays near the present")
+}
+
+fn model_visits(intervals: [Interval], first: Date, number: Int, count: Size) -> List<Visit> {
+  List.filled_by(count, i => {
+    elapsed = (number + i) * intervals[0].count
+    level = intervals.find_last_where(own => elapsed % own.count == 0) else panic("level 0 fits")
+    Visit { on: later(first, intervals[0], i), level }
+  })
+}
+
+fn dates_of(placed: Placement, visits: [Visit]) -> List<Date> {
+  visits.filter(visit => visit.level >= placed.level).map(visit => visit.on)
+}
+
+type Few = Int where 1 <= it <= 12
+type Offset = Int where 0 <= it <= 500
+type Step = days(Few) | weeks(Few) | months(Few)
+data Sample { step: Step, percent_elapsed: u8?, minutes: Few }
+type Samples = List<Sample> where 1 <= it.size <= 6
+
+fn Sample.task(self, start: Date) -> Task {
+  interval = span(match @step {
+    :days(n) => "{n * 5} days"
+    :weeks(n) => "{n} weeks"
+    :months(n) => "{n} months"
+  })
+
+  // About one task in ten is overdue.
+  length = time.days_between(start, later(start, interval))
+  done = if @percent_elapsed is some(n) { start.plus_days(-length * (n % 110) / 100) } else { none }
+  Task { name: "", interval, due: done.map(on => later(on, interval)), minutes: @minutes.pow(2) }
+}
+
+fn start_at(offset: Offset) -> Date { date("2027-01-01").plus_days(offset) else panic("in range") }
+
+test "two whole cycles leave no task waiting longer than before" (
+  samples: Samples,
+  offset: Offset,
+) {
+  start = start_at(offset)
+  tasks = samples.map(sample => sample.task(start))
+  plan = make(tasks, start, each(1..=4))
+  expect plan.placements.map(placed => placed.task) == tasks
+
+  intervals = plan.services.map(service => service.interval)
+  first = plan.services[0].first_date
+  visits = model_visits(intervals, first, plan.services[0].first_visit, 2 * plan.cycle_length)
+  expect first >= start
+  for placed in plan.placements {
+    dates = dates_of(placed, visits)
+    expect dates.size >= 2 and dates[0] == plan.services[placed.level].first_date
+    if placed.task.due is some(due) and due >= start {
+      expect dates[0] <= due
+    } else {
+      expect dates[0] == first and first == start
+    }
+
+    for i in 1..dates.size { expect dates[i] <= later(dates[i - 1], placed.task.interval) }
+  }
+}
+
+// Returns the labor that this starting point brings forward, or none if it makes a task late.
+fn model_early_labor(plan: Plan, start: Date, first: Date, number: Int) -> F64? {
+  intervals = plan.services.map(service => service.interval)
+  visits = model_visits(intervals, first, number, plan.cycle_length)
+  var labor = 0.0
+  for placed in plan.placements {
+    due = placed.task.due else start
+    early = time.days_between(dates_of(placed, visits)[0], if due < start { start } else { due })
+    if early < 0 { return none }
+    labor += F64(placed.task.minutes * early) / F64(intervals[placed.level].count)
+  }
+
+  labor
+}
+
+test "no other starting point brings less labor forward" (samples: Samples, offset: Offset) {
+  start = start_at(offset)
+  plan = make(samples.map(sample => sample.task(start)), start, 3)
+  least = model_early_labor(plan, start, plan.services[0].first_date, plan.services[0].first_visit)
+    else panic("the plan makes a task late")
+  for first in start.through(plan.placements[0].task.due else start) + [start] {
+    for number in 1..=plan.cycle_length {
+      if model_early_labor(plan, start, first, number) is some(labor) {
+        expect labor > least - 1e-8
+      }
+    }
+  }
+}
