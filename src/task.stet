@@ -12,3 +12,9 @@ pub fn Task.is_overdue(self, start: Date) -> Bool { @due is not some(due) or due
 pub fn Task.deadline(self, start: Date) -> Date {
   if @due is some(due) and due > start { due } else { start }
 }
+
+// A trigger other than the calendar, which no service level can express. A task that has an
+// interval as well is planned by that.
+pub data Condition { task: Text, trigger: Text, has_interval: Bool }
+
+pub data Transmitter { name: Text, tasks: List<Task> = [], conditions: List<Condition> = [] }

@@ -1,0 +1,88 @@
+import ./helpers { date, span }
+
+const header = "transmitter,task,interval,last_done,minutes,condition\n"
+
+fn rows(text: Str) -> List<Transmitter> { parse("{header}{text}", date("2027-02-01")) }
+
+fn refusal(text: Str) -> Text {
+  _ = parse(text, date("2027-02-01")) catch e {
+    return e.problems.map(problem => "{problem.line}: {problem.message}").join("; ")
+  }
+
+  "accepted"
+}
+
+test "a task has an interval, a condition or both" {
+  [north] = rows("N,Filter,1 month,2026-12-31,20,clogged\nN,Tube,,,,low emission\nN,Fan,2w,,5,\n")
+    else panic("one transmitter")
+  expect north.tasks == [
+    Task { name: "Filter", interval: span("1m"), due: date("2027-01-31"), minutes: 20 },
+    Task { name: "Fan", interval: span("14d"), due: none, minutes: 5 },
+  ]
+  expect north.conditions == [
+    Condition { task: "Filter", trigger: "clogged", has_interval: true },
+    Condition { task: "Tube", trigger: "low emission", has_interval: false },
+  ]
+}
+
+test "rows are grouped by transmitter, however its name is typed" {
+  found = rows("Süd,Fan,7d,,5,\nEast,Fan,7d,,5,\n SÜD ,Pump,7d,2027-02-01,5,\n")
+  expect found.map(each => "{each.name} {each.tasks.size}") == ["Süd 2", "East 1"]
+}
+
+test "a spreadsheet's export is read" {
+  text = "\u{feff}Task;Site;Transmitter;Last done;Interval;Minutes;Condition\r\n;;;;;;\r\n"
+    + "\"Fan; rear\";x;N;2027-01-01; 7 d ;5;\r\n"
+  task = Task { name: "Fan; rear", interval: span("7d"), due: date("2027-01-08"), minutes: 5 }
+  expect parse(text, date("2027-02-01")) == [Transmitter { name: "N", tasks: [task] }]
+}
+
+table example_of(bad: BadRow) -> Str {
+  :no_transmitter   => " ,Pump,7d,,5,"
+  :no_task          => "N,,7d,,5,"
+  :repeated         => "n,FAN,,,,noisy"
+  :no_trigger       => "N,Pump,,2027-01-01,5,"
+  :interval         => "N,Pump,2000 hours,,5,noisy"
+  :minutes          => "N,Pump,7d,,0,"
+  :last_done        => "N,Pump,7d,2026-02-30,5,"
+  :done_after_start => "N,Pump,7d,2027-02-02,5,"
+  :due_too_late     => "N,Pump,8000y,2027-01-01,5,"
+}
+
+test "each kind of bad row is refused, with its line" {
+  bad = each(BadRow.all)
+  expect refusal("{header}N,Fan,7d,,5,\n{example_of(bad)}\n") == "3: {bad.message}"
+}
+
+test "every bad row is named, up to the first broken one" {
+  expect refusal("{header}N,,7d,,5,\nN,Fan,7d,,5,\nN,Pump,,,,\nN,\"Tube\n")
+    == "2: the task has no name; 4: the task needs an interval or a condition; 5: a quote isn't closed"
+}
+
+test "a misspelled column isn't taken for an empty one" {
+  expect refusal("transmitter,task,interval,done,minutes,conditon\n")
+    == "1: the header lacks last_done, condition"
+  expect refusal("").starts_with("1: the header lacks transmitter, task,")
+}
+
+type Site = north | south | east
+
+table Kind    | cells: Str   | is_timed: Bool | has_condition: Bool {
+  timed       | "7d,,5,"     | true           | false
+  conditional | ",,,worn"    | false          | true
+  both        | "7d,,5,worn" | true           | true
+}
+
+test "no row is lost or given to another transmitter" (samples: List<(Site, Kind)>) {
+  var text = ""
+  for i, (site, kind) in samples { text.add("{site.name},{i},{kind.cells}\n") }
+
+  found = rows(text)
+  for i, (site, kind) in samples {
+    timed_at = found.filter(each => each.tasks.any(task => task.name == "{i}"))
+    noted_at = found.filter(each => each.conditions.any(condition => condition.task == "{i}"))
+    expect timed_at.map(each => each.name).join(",") == if kind.is_timed { site.name } else { "" }
+    expect noted_at.map(each => each.name).join(",")
+      == if kind.has_condition { site.name } else { "" }
+  }
+}
