@@ -5,7 +5,7 @@ import time { Date }
 const max_days = 3_652_424
 const max_months = 119_999
 
-const days_per_year = 365.2425
+pub const days_per_year = 365.2425
 
 pub type Unit = days | months
 pub type Count = Int where 1 <= it <= max_days

@@ -1,0 +1,56 @@
+// What becomes of a transmitter's tasks, and what that costs.
+import time { Date }
+import ./interval
+import ./levels { LevelLimit }
+import ./plan { Plan, Service }
+import ./promises
+import ./task { Condition, Task, Transmitter }
+
+// There's no plan if none of the transmitter's tasks has an interval.
+pub data Conversion { name: Text, plan: Plan?, conditions: List<Condition> }
+
+pub fn convert(transmitter: Transmitter, start: Date, max_levels: LevelLimit) -> Conversion {
+  // No task is lost.
+  claim result.conditions == transmitter.conditions
+  claim if result.plan is some(made) {
+    promises.places_every_task(made, transmitter.tasks)
+  } else {
+    transmitter.tasks.is_empty()
+  }
+
+  Conversion {
+    name: transmitter.name,
+    plan: if transmitter.tasks.is_empty() {
+      none
+    } else {
+      plan.make(transmitter.tasks, start, max_levels)
+    },
+    conditions: transmitter.conditions,
+  }
+}
+
+// These are hours. `before` and `extra` recur each year, and `early` is spent just once.
+pub data Labor { before: F64 = 0.0, extra: F64 = 0.0, early: F64 = 0.0 }
+
+pub fn Labor.add(edit self, other: Labor) {
+  @before += other.before
+  @extra += other.extra
+  @early += other.early
+}
+
+pub fn task_labor(task: Task, service: Service, start: Date) -> Labor {
+  hours = F64(task.minutes) / 60.0
+  before = hours * task.interval.times_a_year()
+  after = hours * service.interval.times_a_year()
+  days_early = time.days_between(service.first_date, task.deadline(start))
+  Labor { before, extra: after - before, early: after * F64(days_early) / interval.days_per_year }
+}
+
+pub fn plan_labor(made: Plan, start: Date) -> Labor {
+  var total = Labor {}
+  for placed in made.placements {
+    total.add(task_labor(placed.task, made.services[placed.level], start))
+  }
+
+  total
+}

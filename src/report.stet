@@ -1,0 +1,130 @@
+// Writes the plans, and what they cost, for an engineer to read.
+import printf
+import time { Date }
+import unicode
+import ./conversion { Conversion, Labor, plan_labor, task_labor }
+import ./plan { Placement, Plan }
+import ./task { Condition, Task }
+
+pub fn text(conversions: [Conversion], start: Date) -> Text {
+  sections = conversions.map(converted => transmitter_section(converted, start))
+  (sections + [summary(conversions, start)]).join("\n")
+}
+
+fn transmitter_section(converted: Conversion, start: Date) -> Text {
+  var parts = if converted.plan is some(made) {
+    plan_parts(made, start)
+  } else {
+    ["No plan, since no task has an interval."]
+  }
+
+  if not converted.conditions.is_empty() { parts.push(condition_table(converted.conditions)) }
+  section(converted.name, parts)
+}
+
+fn plan_parts(made: Plan, start: Date) -> List<Text> {
+  first = made.services[0]
+  var parts: List<Text> = [
+    "Start on {first.first_date} with visit {first.first_visit} of {made.cycle_length} in the cycle.",
+    level_table(made),
+    task_table(made, start),
+  ]
+
+  if not shortened(made).is_empty() { parts.push(shortened_table(made, start)) }
+  parts + [labor_lines(plan_labor(made, start))]
+}
+
+fn level_table(made: Plan) -> Text {
+  var rows: List<List<Text>> = [["Level", "Every", "First on", "At visit"]]
+  for level, service in made.services {
+    rows.push([
+      "{level + 1}",
+      "{service.interval}",
+      "{service.first_date}",
+      "{service.first_visit}",
+    ])
+  }
+
+  unicode.format_table(rows, [])
+}
+
+fn task_table(made: Plan, start: Date) -> Text {
+  var rows: List<List<Text>> = [["Task", "In levels", "First on", "Was due"]]
+  top = made.services.size
+  for placed in made.placements.sorted_by(placed => placed.level) {
+    own = placed.level + 1
+    rows.push([
+      placed.task.name,
+      if own == top { "{own}" } else { "{own}-{top}" },
+      "{made.services[placed.level].first_date}",
+      due_text(placed.task, start),
+    ])
+  }
+
+  unicode.format_table(rows, [])
+}
+
+fn due_text(task: Task, start: Date) -> Text {
+  due = if task.due is some(date) { "{date}" } else { "no record" }
+  if task.is_overdue(start) { "{due} (overdue)" } else { due }
+}
+
+// No interval gets longer, so any that has changed is shorter, in some months or years at least.
+fn shortened(made: Plan) -> List<Placement> {
+  made.placements.filter(placed => made.services[placed.level].interval != placed.task.interval)
+}
+
+fn shortened_table(made: Plan, start: Date) -> Text {
+  var rows: List<List<Text>> = [["Shortened", "From", "To", "Extra hours a year"]]
+  for placed in shortened(made) {
+    service = made.services[placed.level]
+    extra = task_labor(placed.task, service, start).extra
+    rows.push([placed.task.name, "{placed.task.interval}", "{service.interval}", hours(extra)])
+  }
+
+  unicode.format_table(rows, [:left, :left, :left, :right])
+}
+
+fn condition_table(conditions: [Condition]) -> Text {
+  var rows: List<List<Text>> = [["Can't be expressed", "Condition", "In the plan"]]
+  for condition in conditions {
+    planned = if condition.has_interval { "by its interval only" } else { "no" }
+    rows.push([condition.task, condition.trigger, planned])
+  }
+
+  unicode.format_table(rows, [])
+}
+
+fn labor_lines(labor: Labor) -> Text {
+  after = labor.before + labor.extra
+  """
+    Extra labor: {hours(labor.extra)} hours a year (from {hours(labor.before)} to {hours(after)})
+    Work brought forward: {hours(labor.early)} hours, once
+    """
+}
+
+fn summary(conversions: [Conversion], start: Date) -> Text {
+  var labor = Labor {}, planned = 0, overdue = 0, shorter = 0
+  for converted in conversions {
+    made = converted.plan else continue
+    labor.add(plan_labor(made, start))
+    planned += made.placements.size
+    overdue += made.placements.count(placed => placed.task.is_overdue(start))
+    shorter += shortened(made).size
+  }
+
+  totals = """
+    Tasks planned: {planned} ({overdue} overdue, {shorter} shortened)
+    Conditions that can't be expressed: {conversions.sum(converted => converted.conditions.size)}
+    {labor_lines(labor)}
+    """
+  section("Total for {conversions.size.with_noun("transmitter", "transmitters")}", [totals])
+}
+
+fn hours(amount: F64) -> Text { amount.to_fixed(2) }
+
+// Indents the parts under the title, with blank lines between them.
+fn section(title: Str, parts: [Text]) -> Text {
+  indented = parts.map(part => part.lines().map(line => "  {line}\n").join(""))
+  "{printf.replace_control_chars(title)}\n{indented.join("\n")}"
+}
