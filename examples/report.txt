@@ -28,28 +28,25 @@ Ridge FM
 Harbor TV
   Start on 2027-02-12 with visit 5 of 12 in the cycle.
 
-  Level  Every     First on    At visit
-  1      28 days   2027-02-12  5
-  2      84 days   2027-03-12  6
-  3      336 days  2027-08-27  12
+  Level  Every      First on    At visit
+  1      1 month    2027-02-12  5
+  2      3 months   2027-03-12  6
+  3      12 months  2027-09-12  12
 
   Task                  In levels  First on    Was due
   Check coolant         1-3        2027-02-12  2027-02-12
   Test interlocks       2-3        2027-03-12  2027-03-15
   Clean heat exchanger  2-3        2027-03-12  2027-03-20
-  Sweep antenna feeder  3          2027-08-27  2027-09-30
+  Sweep antenna feeder  3          2027-09-12  2027-09-30
 
-  Shortened             From       To        Extra hours a year
-  Check coolant         1 month    28 days                 0.35
-  Test interlocks       3 months   84 days                 0.35
-  Clean heat exchanger  4 months   84 days                 2.02
-  Sweep antenna feeder  12 months  336 days                0.26
+  Shortened             From      To        Extra hours a year
+  Clean heat exchanger  4 months  3 months                1.50
 
-  Extra labor: 2.98 hours a year (from 15.50 to 18.48)
-  Work brought forward: 0.48 hours, once
+  Extra labor: 1.50 hours a year (from 15.50 to 17.00)
+  Work brought forward: 0.31 hours, once
 
 Total for 2 transmitters
-  Tasks planned: 8 (1 overdue, 7 shortened)
+  Tasks planned: 8 (1 overdue, 4 shortened)
   Conditions that can't be expressed: 2
-  Extra labor: 4.02 hours a year (from 35.11 to 39.13)
-  Work brought forward: 1.18 hours, once
+  Extra labor: 2.54 hours a year (from 35.11 to 37.65)
+  Work brought forward: 1.01 hours, once

@@ -1,15 +1,14 @@
 // What becomes of a transmitter's tasks, and what that costs.
 import time { Date }
 import ./interval
-import ./levels { LevelLimit }
-import ./plan { Plan, Service }
+import ./plan { Plan, Service, Terms }
 import ./promises
 import ./task { Condition, Task, Transmitter }
 
 // There's no plan if none of the transmitter's tasks has an interval.
 pub data Conversion { name: Text, plan: Plan?, conditions: List<Condition> }
 
-pub fn convert(transmitter: Transmitter, start: Date, max_levels: LevelLimit) -> Conversion {
+pub fn convert(transmitter: Transmitter, terms: Terms) -> Conversion {
   // No task is lost.
   claim result.conditions == transmitter.conditions
   claim if result.plan is some(made) {
@@ -20,11 +19,7 @@ pub fn convert(transmitter: Transmitter, start: Date, max_levels: LevelLimit) ->
 
   Conversion {
     name: transmitter.name,
-    plan: if transmitter.tasks.is_empty() {
-      none
-    } else {
-      plan.make(transmitter.tasks, start, max_levels)
-    },
+    plan: if transmitter.tasks.is_empty() { none } else { plan.make(transmitter.tasks, terms) },
     conditions: transmitter.conditions,
   }
 }

@@ -1,35 +1,37 @@
 // Finds where and when to enter the cycle, so that nothing is late and little is done early.
-import time { DayNumber }
+import time
 import ./cycle
+import ./interval { Unit }
 import ./levels { Levels, is_cheaper }
+import ./slots { Slot }
 
-// What one level's own tasks carry over: the last day for its first service, and their labor.
-pub data Need { deadline: DayNumber, minutes: F64 }
+// What one level's own tasks carry over: the last slot for its first service, and their labor.
+pub data Need { deadline: Slot, minutes: F64 }
 
-// The very first visit: its number in the cycle, and its day.
-pub data Entry { visit: Size, day: DayNumber }
+// The very first visit: its number in the cycle, and when it is.
+pub data Entry { visit: Size, slot: Slot }
 
-// Returns the days from this visit until the level first comes round.
-pub fn delay(levels: Levels, level: Size, visit: Size) -> Int {
+// Returns the slots from this visit until the level first comes round.
+pub fn delay(levels: Levels, unit: Unit, level: Size, visit: Size) -> Int {
   require level < levels.intervals.size
-  claim 0 <= result < levels.intervals[level]
+  claim 0 <= result < levels.intervals[level] * slots.per(unit)
 
-  cycle.visits_until(levels, level, visit) * levels.intervals[0]
+  cycle.visits_until(levels, level, visit) * levels.intervals[0] * slots.per(unit)
 }
 
 // There's a need for each level. Of equally good entries, this returns the lowest visit number.
-pub fn choose(levels: Levels, needs: [Need], start: DayNumber) -> Entry {
+pub fn choose(levels: Levels, unit: Unit, needs: [Need], start: Slot) -> Entry {
   require needs.size == levels.intervals.size
   require every need in needs { need.deadline >= start }
   claim 1 <= result.visit <= cycle.length(levels)
-  claim result.day >= start and is_in_time(levels, needs, result.visit, result.day)
+  claim result.slot >= start and is_in_time(levels, unit, needs, result.visit, result.slot)
 
   var best: (Entry, F64)? = none
   for visit in 1..=cycle.length(levels) {
-    day = latest_day(levels, needs, visit)
-    if day < start { continue }
-    entry = Entry { visit, day }
-    cost = early_labor(levels, needs, entry)
+    slot = latest_slot(levels, unit, needs, visit)
+    if slot < start { continue }
+    entry = Entry { visit, slot }
+    cost = early_labor(levels, unit, needs, entry)
     if best is some((_, least)) and not is_cheaper(cost, least) { continue }
     best = (entry, cost)
   }
@@ -38,28 +40,33 @@ pub fn choose(levels: Levels, needs: [Need], start: DayNumber) -> Entry {
   entry
 }
 
-pub spec fn is_in_time(levels: Levels, needs: [Need], visit: Size, day: Int) -> Bool {
+pub spec fn is_in_time(levels: Levels, unit: Unit, needs: [Need], visit: Size, slot: Int) -> Bool {
   needs.size == levels.intervals.size
-    and every level, need in needs { day + delay(levels, level, visit) <= need.deadline }
+    and every level, need in needs { slot + delay(levels, unit, level, visit) <= need.deadline }
 }
 
-// Returns the last day on which the cycle could begin with this visit.
-fn latest_day(levels: Levels, needs: [Need], visit: Size) -> Int {
+// Returns the last slot in which the cycle could begin with this visit.
+fn latest_slot(levels: Levels, unit: Unit, needs: [Need], visit: Size) -> Int {
   require needs.size == levels.intervals.size
-  claim is_in_time(levels, needs, visit, result)
+  claim is_in_time(levels, unit, needs, visit, result)
 
-  var day: Int = needs[0].deadline
-  for level, need in needs { day = min(day, need.deadline - delay(levels, level, visit)) }
-  day
-}
-
-// Work that's done early by a part of its interval costs that part of its labor again.
-fn early_labor(levels: Levels, needs: [Need], entry: Entry) -> F64 {
-  var minutes = 0.0
+  var slot: Int = needs[0].deadline
   for level, need in needs {
-    days_early = need.deadline - entry.day - delay(levels, level, entry.visit)
-    minutes += need.minutes * F64(days_early) / F64(levels.intervals[level])
+    slot = min(slot, need.deadline - delay(levels, unit, level, visit))
   }
 
-  minutes
+  slot
+}
+
+// Work that's done early by a part of its interval costs that part of its labor again. The result
+// is only for comparing entries, since its scale depends on the unit.
+fn early_labor(levels: Levels, unit: Unit, needs: [Need], entry: Entry) -> F64 {
+  var labor = 0.0
+  for level, need in needs {
+    first = slots.date_of(entry.slot + delay(levels, unit, level, entry.visit), unit)
+    days_early = time.days_between(first, slots.date_of(need.deadline, unit))
+    labor += need.minutes * F64(days_early) / F64(levels.intervals[level])
+  }
+
+  labor
 }

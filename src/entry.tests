@@ -1,25 +1,25 @@
 import ./helpers { levels_of }
 
 // Enters a cycle of 30, 90 and 360 days, from day 0 on.
-fn entry_for(deadlines: [DayNumber], minutes: [F64] = [1.0, 1.0, 1.0]) -> Entry {
+fn entry_for(deadlines: [Slot], minutes: [F64] = [1.0, 1.0, 1.0]) -> Entry {
   needs = List.filled_by(3, level => Need { deadline: deadlines[level], minutes: minutes[level] })
-  choose(levels_of([30, 90, 360]), needs, 0)
+  choose(levels_of([30, 90, 360]), :days, needs, 0)
 }
 
 test "tasks that are already in step keep their dates" {
-  expect entry_for([10, 40, 220]) == Entry { visit: 5, day: 10 }
+  expect entry_for([10, 40, 220]) == Entry { visit: 5, slot: 10 }
 }
 
 test "after a full service the cycle starts from its beginning" {
-  expect entry_for([30, 90, 360]) == Entry { visit: 1, day: 30 }
+  expect entry_for([30, 90, 360]) == Entry { visit: 1, slot: 30 }
 }
 
 test "a level that's due now is part of the first visit" {
-  expect entry_for([10, 40, 0]) == Entry { visit: 12, day: 0 }
-  expect entry_for([10, 0, 220]) == Entry { visit: 6, day: 0 }
+  expect entry_for([10, 40, 0]) == Entry { visit: 12, slot: 0 }
+  expect entry_for([10, 0, 220]) == Entry { visit: 6, slot: 0 }
 }
 
 test "the level with the most labor is the one that's spared" {
-  expect entry_for([20, 90, 335], [1.0, 1.0, 500.0]) == Entry { visit: 1, day: 5 }
-  expect entry_for([20, 90, 335], [500.0, 1.0, 1.0]) == Entry { visit: 4, day: 20 }
+  expect entry_for([20, 90, 335], [1.0, 1.0, 500.0]) == Entry { visit: 1, slot: 5 }
+  expect entry_for([20, 90, 335], [500.0, 1.0, 1.0]) == Entry { visit: 4, slot: 20 }
 }

@@ -40,10 +40,12 @@ pub fn Interval.parse(text: Str) -> Interval? {
 }
 
 // Returns when work that was done on `date` is next due, or none if that's after the year 9999.
-pub fn Interval.after(self, date: Date) -> Date? {
-  match @unit {
-    :days => date.plus_days(@count)
-    :months => date.plus_months(@count)
+pub fn Interval.after(self, date: Date) -> Date? { @unit.add(date, @count) }
+
+pub fn Unit.add(self, date: Date, count: Int) -> Date? {
+  match self {
+    :days => date.plus_days(count)
+    :months => date.plus_months(count)
   }
 }
 
@@ -56,6 +58,13 @@ pub fn Interval.safe_days(self) -> Count {
     :days => @count
     :months => @count / 12 * 365 + shortest_months[@count % 12]
   }
+}
+
+// Returns the longest that a level can be, in its own unit, to stand in for this interval.
+pub fn Interval.limit_in(self, unit: Unit) -> Count {
+  require unit is :days or @unit is :months
+
+  if unit is :days { @safe_days() } else { @count }
 }
 
 pub fn Interval.times_a_year(self) -> F64 {
@@ -73,7 +82,15 @@ pub spec fn Interval.is_no_longer_than(self, other: Interval) -> Bool {
   }
 }
 
-pub proof fn safe_days_are_no_longer(interval: Interval, days: Count) {
+pub proof fn limit_is_no_longer(interval: Interval, level: Interval) {
+  require level.unit is :days or interval.unit is :months
+  require level.count <= interval.limit_in(level.unit)
+  claim level.is_no_longer_than(interval)
+
+  if level.unit is :days { safe_days_are_no_longer(interval, level.count) }
+}
+
+proof fn safe_days_are_no_longer(interval: Interval, days: Count) {
   require days <= interval.safe_days()
   claim Interval { count: days, unit: :days }.is_no_longer_than(interval)
   prove every done: Date {

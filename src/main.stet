@@ -4,6 +4,7 @@ import io
 import time { Date }
 import ./conversion
 import ./levels { LevelLimit }
+import ./plan { Terms }
 import ./report
 import ./task_list
 
@@ -13,6 +14,7 @@ data Options {
   tasks: cli.File,
   start: Date,             // the first day of the new system, such as 2027-02-01
   levels: LevelLimit = 4,  // the most levels that a transmitter may have
+  days_only: Bool,         // never plan in calendar months
 }
 
 Options is cli.Cli { tasks as "TASKS", start as "--start DATE" }
@@ -22,8 +24,14 @@ type Failure = refused(task_list.Refused) | read_failed(io.Error) | write_failed
 fn run(options: Options) {
   text = io.read_text(options.tasks.path()) catch e { fail Failure.read_failed(e) }
   transmitters = task_list.parse(text, options.start) catch e { fail Failure.refused(e) }
-  conversions = transmitters.map(each => conversion.convert(each, options.start, options.levels))
-  io.with_stdout(add => add(report.text(conversions, options.start))) catch e {
+  terms = Terms {
+    start: options.start,
+    max_levels: options.levels,
+    has_months: not options.days_only,
+  }
+
+  conversions = transmitters.map(each => conversion.convert(each, terms))
+  io.with_stdout(add => add(report.text(conversions, terms))) catch e {
     fail Failure.write_failed(e)
   }
 }

@@ -35,6 +35,16 @@ test "fewer levels cost more labor" with scenarios {
   })
 }
 
+test "months are kept unless the new system or the start date rules them out" with scenarios {
+  with_tool(() => {
+    expect run_on("N,Fan,3m,,5,\n").stdout.contains("1      3 months")
+    in_days = run_on("N,Fan,3m,,5,\n", "--days-only").stdout
+    expect in_days.contains("1      89 days") and not in_days.contains("To keep months")
+    late = run_command("in.csv --start 2027-01-29").stdout
+    expect late.contains("1      89 days") and late.contains("To keep months")
+  })
+}
+
 test "a list with nothing to plan still gets a report" with scenarios {
   with_tool(() => {
     expect run_on("").stdout.starts_with("Total for 0 transmitters\n")
@@ -72,6 +82,7 @@ test "a damaged list is planned or refused, and never panics" (position: u16, ne
     return
   }
 
-  conversions = transmitters.map(each => conversion.convert(each, start, 4))
-  expect report.text(conversions, start).contains("Total for")
+  terms = Terms { start, max_levels: 4 }
+  conversions = transmitters.map(each => conversion.convert(each, terms))
+  expect report.text(conversions, terms).contains("Total for")
 }

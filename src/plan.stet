@@ -2,9 +2,10 @@
 import time { Date }
 import ./cycle
 import ./entry { Entry, Need }
-import ./interval { Interval }
+import ./interval { Interval, Unit }
 import ./levels { LevelLimit, Levels, Work }
 import ./promises
+import ./slots
 import ./task { Task }
 
 // `first_visit` is the number, in the cycle, of the visit on `first_date`.
@@ -17,81 +18,113 @@ pub data Placement { task: Task, level: Size }
 // visit is the starting point.
 pub data Plan { services: List<Service>, placements: List<Placement>, cycle_length: Int }
 
-pub fn make(tasks: [Task], start: Date, max_levels: LevelLimit) -> Plan {
+// The day that the new system takes over, and what it can express.
+pub data Terms { start: Date, max_levels: LevelLimit, has_months: Bool = true }
+
+pub fn make(tasks: [Task], terms: Terms) -> Plan {
   require tasks.size >= 1
   claim promises.places_every_task(result, tasks)
   claim promises.lengthens_no_interval(result)
-  claim promises.meets_due_dates(result, start)
-  claim promises.does_overdue_tasks_first(result, start)
-  claim promises.has_nested_levels(result, max_levels)
-  claim promises.dates_follow_the_cycle(result, start)
+  claim promises.meets_due_dates(result, terms.start)
+  claim promises.does_overdue_tasks_first(result, terms.start)
+  claim promises.has_nested_levels(result, terms.max_levels)
+  claim promises.dates_follow_the_cycle(result, terms.start)
 
-  work = tasks.map(task => Work { interval: task.interval.safe_days(), minutes: task.minutes })
-  nested = levels.choose(work, max_levels)
-  placements = tasks.map(task => place(task, nested))
-  first = entry.choose(nested, needs(placements, nested.intervals.size, start), start.day_number())
-  services = List.filled_by(nested.intervals.size, level => service_at(nested, level, first))
+  start = terms.start
+  unit: Unit = if terms.has_months and tasks.all(task => suits_months(task, start)) {
+    :months
+  } else {
+    :days
+  }
+
+  work = tasks.map(task => Work { interval: task.interval.limit_in(unit), minutes: task.minutes })
+  nested = levels.choose(work, terms.max_levels)
+  placements = tasks.map(task => place(task, nested, unit))
+  carried = needs(placements, nested.intervals.size, unit, start)
+  first = entry.choose(nested, unit, carried, slots.on_or_after(start, unit))
+  services = List.filled_by(nested.intervals.size, level => service_at(nested, unit, level, first))
 
   prove every placed in placements {
     services[placed.level].first_date <= placed.task.deadline(start)
   } by {
-    time.epoch_day_is_monotonic(placed.task.deadline(start), services[placed.level].first_date)
+    slots.keep_the_order_of_dates(
+      services[placed.level].first_date,
+      placed.task.deadline(start),
+      unit,
+    )
   }
 
   prove every service in services { service.first_date >= start } by {
-    time.epoch_day_is_monotonic(service.first_date, start)
+    slots.keep_the_order_of_dates(service.first_date, start, unit)
   }
 
   Plan { services, placements, cycle_length: cycle.length(nested) }
 }
 
-fn place(task: Task, nested: Levels) -> Placement {
-  claim result.task == task and result.level < nested.intervals.size
-  claim Interval { count: nested.intervals[result.level], unit: :days }.is_no_longer_than(
-    task.interval
-  )
+// A plan in months has no visit after the 28th, so it may have no slot for a task that's due at
+// once.
+fn suits_months(task: Task, start: Date) -> Bool {
+  task.interval.unit is :months
+    and slots.on_or_after(start, :months) <= slots.on_or_before(task.deadline(start), :months)
+}
 
-  level = nested.level_for(task.interval.safe_days())
-  proof interval.safe_days_are_no_longer(task.interval, nested.intervals[level])
+fn place(task: Task, nested: Levels, unit: Unit) -> Placement {
+  claim result.task == task and result.level < nested.intervals.size
+  claim Interval { count: nested.intervals[result.level], unit }.is_no_longer_than(task.interval)
+
+  level = nested.level_for(task.interval.limit_in(unit))
+  proof interval.limit_is_no_longer(task.interval, Interval {
+    count: nested.intervals[level],
+    unit,
+  })
+
   Placement { task, level }
 }
 
-fn service_at(nested: Levels, level: Size, first: Entry) -> Service {
+fn service_at(nested: Levels, unit: Unit, level: Size, first: Entry) -> Service {
   require level < nested.intervals.size
-  claim result.interval == Interval { count: nested.intervals[level], unit: :days }
+  claim result.interval.count == nested.intervals[level] and result.interval.unit == unit
   claim result.first_visit >= first.visit and cycle.comes_round(nested, level, result.first_visit)
   claim if level == 0 { result.first_visit == first.visit }
-  claim result.first_date.day_number() == first.day + entry.delay(nested, level, first.visit)
-  claim (result.first_visit == first.visit) == (result.first_date.day_number() == first.day)
-  claim if level == 0 { result.first_date == Date.from_day_number(first.day) }
-  claim Date.from_day_number(first.day)
-      .plus_days((result.first_visit - first.visit) * nested.intervals[0])
-    == result.first_date
+  claim slots.is_date_of(
+    result.first_date,
+    first.slot + entry.delay(nested, unit, level, first.visit),
+    unit,
+  )
+  claim (result.first_visit == first.visit) == slots.is_date_of(result.first_date, first.slot, unit)
+  claim every from: Date {
+    if slots.is_date_of(from, first.slot, unit) {
+      unit.add(from, (result.first_visit - first.visit) * nested.intervals[0]) == result.first_date
+    }
+  } by {
+    slots.follow_the_calendar(
+      from,
+      result.first_date,
+      first.slot,
+      cycle.visits_until(nested, level, first.visit) * nested.intervals[0],
+      unit,
+    )
+  }
 
-  day = first.day + entry.delay(nested, level, first.visit)
-  proof time.date_round_trip_from_day(first.day)
-  proof time.date_round_trip_from_day(day)
   Service {
-    interval: Interval { count: nested.intervals[level], unit: :days },
+    interval: Interval { count: nested.intervals[level], unit },
     first_visit: first.visit + cycle.visits_until(nested, level, first.visit),
-    first_date: Date.from_day_number(day),
+    first_date: slots.date_of(first.slot + entry.delay(nested, unit, level, first.visit), unit),
   }
 }
 
-const last_day = Date { year: 9999, month: 12, day: 31 }.day_number()
-
 // A level has to come round by the earliest deadline of its own tasks.
-fn needs(placements: [Placement], level_count: Size, start: Date) -> List<Need> {
+fn needs(placements: [Placement], level_count: Size, unit: Unit, start: Date) -> List<Need> {
   claim result.size == level_count
   claim every placed in placements {
     placed.level < level_count
-      and result[placed.level].deadline <= placed.task.deadline(start).day_number()
+      and result[placed.level].deadline <= slots.on_or_before(placed.task.deadline(start), unit)
   }
 
-  var found = List.filled(level_count, Need { deadline: last_day, minutes: 0.0 })
+  var found = List.filled(level_count, Need { deadline: slots.last, minutes: 0.0 })
   for placed in placements {
     edit need = found[placed.level]
-    need.deadline = min(need.deadline, placed.task.deadline(start).day_number())
+    need.deadline = min(need.deadline, slots.on_or_before(placed.task.deadline(start), unit))
     need.minutes += F64(placed.task.minutes)
   }
 

@@ -5,7 +5,7 @@ fn due_on(interval: Str, due: Str) -> Task {
 }
 
 fn outline(tasks: [Task], start: Str = "2027-02-01") -> Text {
-  plan = make(tasks, date(start), 4)
+  plan = make(tasks, Terms { start: date(start), max_levels: 4 })
   services = plan.services.map(service => "{service.interval} from {service.first_date}")
   "visit {plan.services[0].first_visit}/{plan.cycle_length}: {services.join(", ")}"
 }
@@ -25,6 +25,21 @@ test "a plan can start at either end of the calendar" {
     == "visit 9/9: 1 day from 9999-12-31, 9 days from 9999-12-31"
   expect outline([due_on("1d", ""), due_on("9d", "0000-01-03")], "0000-01-01")
     == "visit 7/9: 1 day from 0000-01-01, 9 days from 0000-01-03"
+}
+
+test "tasks that are all in months are planned in months" {
+  expect outline([due_on("1m", "2027-02-11"), due_on("1y", "2027-08-11")])
+    == "visit 6/12: 1 month from 2027-02-11, 12 months from 2027-08-11"
+  expect outline([due_on("7d", "2027-02-04"), due_on("1m", "2027-02-11")])
+    == "visit 3/4: 7 days from 2027-02-04, 28 days from 2027-02-11"
+}
+
+test "a plan in months has no visit after the 28th" {
+  expect outline([due_on("3m", "2027-03-31")]) == "visit 1/1: 3 months from 2027-03-28"
+  expect outline([due_on("3m", "2027-02-01")], "2027-01-29")
+    == "visit 1/1: 3 months from 2027-02-01"
+  expect outline([due_on("3m", "2027-01-31")], "2027-01-29") == "visit 1/1: 89 days from 2027-01-31"
+  expect outline([due_on("1m", "")], "9999-12-31") == "visit 1/1: 28 days from 9999-12-31"
 }
 
 // The rest of this file is a model of the new system, which knows only the intervals and the
@@ -58,8 +73,9 @@ type Step = days(Few) | weeks(Few) | months(Few)
 data Sample { step: Step, percent_elapsed: u8?, minutes: Few }
 type Samples = List<Sample> where 1 <= it.size <= 6
 
-fn Sample.task(self, start: Date) -> Task {
+fn Sample.task(self, start: Date, is_monthly: Bool) -> Task {
   interval = span(match @step {
+    :days(n) | :weeks(n) if is_monthly => "{n} months"
     :days(n) => "{n * 5} days"
     :weeks(n) => "{n} weeks"
     :months(n) => "{n} months"
@@ -71,6 +87,10 @@ fn Sample.task(self, start: Date) -> Task {
   Task { name: "", interval, due: done.map(on => later(on, interval)), minutes: @minutes.pow(2) }
 }
 
+fn tasks_of(samples: [Sample], start: Date, are_monthly: Bool) -> List<Task> {
+  samples.map(sample => sample.task(start, are_monthly))
+}
+
 fn start_at(offset: Offset) -> Date { date("2027-01-01").plus_days(offset) else panic("in range") }
 
 test "two whole cycles leave no task waiting longer than before" (
@@ -78,8 +98,8 @@ test "two whole cycles leave no task waiting longer than before" (
   offset: Offset,
 ) {
   start = start_at(offset)
-  tasks = samples.map(sample => sample.task(start))
-  plan = make(tasks, start, each(1..=4))
+  tasks = tasks_of(samples, start, each(false, true))
+  plan = make(tasks, Terms { start, max_levels: each(1..=4) })
   expect plan.placements.map(placed => placed.task) == tasks
 
   intervals = plan.services.map(service => service.interval)
@@ -116,10 +136,12 @@ fn model_early_labor(plan: Plan, start: Date, first: Date, number: Int) -> F64? 
 
 test "no other starting point brings less labor forward" (samples: Samples, offset: Offset) {
   start = start_at(offset)
-  plan = make(samples.map(sample => sample.task(start)), start, 3)
+  plan = make(tasks_of(samples, start, each(false, true)), Terms { start, max_levels: 3 })
   least = model_early_labor(plan, start, plan.services[0].first_date, plan.services[0].first_visit)
     else panic("the plan makes a task late")
   for first in start.through(plan.placements[0].task.due else start) + [start] {
+    // Some month would then be too long, as from February 28 to March 29.
+    if plan.services[0].interval.unit is :months and first.day > 28 { continue }
     for number in 1..=plan.cycle_length {
       if model_early_labor(plan, start, first, number) is some(labor) {
         expect labor > least - 1e-8

@@ -47,10 +47,10 @@ pub spec fn dates_follow_the_cycle(plan: Plan, start: Date) -> Bool {
   every service in plan.services {
     smallest = plan.services[0]
     step = smallest.interval.count
+    wait = (service.first_visit - smallest.first_visit) * step
     service.first_date >= start
       and 1 <= smallest.first_visit <= service.first_visit
       and service.first_visit * step % service.interval.count == 0
-      and smallest.first_date.plus_days((service.first_visit - smallest.first_visit) * step)
-        == service.first_date
+      and smallest.interval.unit.add(smallest.first_date, wait) == service.first_date
   }
 }

@@ -3,17 +3,17 @@ import printf
 import time { Date }
 import unicode
 import ./conversion { Conversion, Labor, plan_labor, task_labor }
-import ./plan { Placement, Plan }
+import ./plan { Placement, Plan, Terms }
 import ./task { Condition, Task }
 
-pub fn text(conversions: [Conversion], start: Date) -> Text {
-  sections = conversions.map(converted => transmitter_section(converted, start))
-  (sections + [summary(conversions, start)]).join("\n")
+pub fn text(conversions: [Conversion], terms: Terms) -> Text {
+  sections = conversions.map(converted => transmitter_section(converted, terms))
+  (sections + [summary(conversions, terms.start)]).join("\n")
 }
 
-fn transmitter_section(converted: Conversion, start: Date) -> Text {
+fn transmitter_section(converted: Conversion, terms: Terms) -> Text {
   var parts = if converted.plan is some(made) {
-    plan_parts(made, start)
+    plan_parts(made, terms)
   } else {
     ["No plan, since no task has an interval."]
   }
@@ -22,13 +22,20 @@ fn transmitter_section(converted: Conversion, start: Date) -> Text {
   section(converted.name, parts)
 }
 
-fn plan_parts(made: Plan, start: Date) -> List<Text> {
-  first = made.services[0]
+fn plan_parts(made: Plan, terms: Terms) -> List<Text> {
+  (first, start) = (made.services[0], terms.start)
   var parts: List<Text> = [
     "Start on {first.first_date} with visit {first.first_visit} of {made.cycle_length} in the cycle.",
     level_table(made),
     task_table(made, start),
   ]
+
+  was_in_months = made.placements.all(placed => placed.task.interval.unit is :months)
+  if was_in_months and terms.has_months and first.interval.unit is :days {
+    parts.push(
+      "This counts days, since work is due after the 28th. To keep months, start by the 28th."
+    )
+  }
 
   if not shortened(made).is_empty() { parts.push(shortened_table(made, start)) }
   parts + [labor_lines(plan_labor(made, start))]
