@@ -1,10 +1,14 @@
 // These tests run the real main on a simulated machine.
-import server/scenarios { CommandResult, run_command, write_file }
+import server/scenarios {
+  CommandResult, check_all_or_nothing, check_concurrent, read_file, run_command, write_file,
+}
 import ./helpers { date }
 
 const example: Str = embed "../examples/tasks.csv"
 const example_report: Str = embed "../examples/report.txt"
+const example_plan: Str = embed "../examples/plan.csv"
 const header = "transmitter,task,interval,last_done,minutes,condition\n"
+const save_example = "tasks.csv --start 2027-02-01 --out plan.csv"
 
 fn with_tool(scene: fn()) {
   scenarios.run(main, autostart: false, files: [("tasks.csv", example)], scene)
@@ -19,6 +23,43 @@ test "the example's report" with scenarios {
   with_tool(() => {
     expect run_command("tasks.csv --start 2027-02-01") == CommandResult { stdout: example_report }
   })
+}
+
+test "--out writes the plans as well" with scenarios {
+  with_tool(() => {
+    expect run_command(save_example) == CommandResult { stdout: example_report }
+    expect read_file("plan.csv") == example_plan
+  })
+}
+
+test "neither the task list nor an earlier plan is lost by mistake" with scenarios {
+  with_tool(() => {
+    expect run_command("tasks.csv --start 2027-02-01 --out ./tasks.csv") == CommandResult {
+      exit_code: 2,
+      stderr: "service-levels: --out would overwrite the task list\n",
+    }
+
+    expect read_file("tasks.csv") == example
+
+    write_file("plan.csv", "earlier")
+    expect run_on("N,Fan,soon,,5,\n", "--out plan.csv").exit_code == 1
+    expect read_file("plan.csv") == "earlier"
+  })
+}
+
+test "a plan that can't be saved exits with 3" with scenarios {
+  with_tool(() => { expect run_on("", "--out missing/plan.csv").exit_code == 3 })
+}
+
+test "whatever fails, the plan file is the old one or the new one" with scenarios {
+  with_tool(() => {
+    write_file("plan.csv", "earlier")
+    check_all_or_nothing(save_example)
+  })
+}
+
+test "two runs at once leave one whole plan file" with scenarios {
+  with_tool(() => check_concurrent(save_example, "{save_example} --levels 1"))
 }
 
 test "fewer levels cost more labor" with scenarios {

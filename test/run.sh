@@ -19,7 +19,8 @@ expect_text() {
 }
 
 examples=$(dirname "$0")/../examples
-expect_exit 0 "$PROGRAM" "$examples/tasks.csv" --start 2027-02-01
+expect_exit 0 "$PROGRAM" "$examples/tasks.csv" --start 2027-02-01 --out plan.csv
+diff "$examples/plan.csv" plan.csv
 diff "$examples/report.txt" out
 
 expect_exit 2 "$PROGRAM" missing --start 2027-02-01
