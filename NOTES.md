@@ -4,6 +4,7 @@
 - **How many levels are "a few"?** At most four, unless the user says otherwise.
 - **Can the new system add a one-off task to a visit?** We assume not. So an overdue task makes the first visit a service of its own level or a larger one.
 - **Can the new system count calendar months?** We assume so, unless the user says that it only counts days.
+- **What does a trip to the site cost?** Nothing, unless the user says. So by default a plan may add visits to spare a long task.
 - **What if a task has no last completion date?** Nobody can say that it isn't overdue, so it goes into the first visit.
 
 ## Rules that must always hold

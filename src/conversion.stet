@@ -41,10 +41,20 @@ pub fn task_labor(task: Task, service: Service, start: Date) -> Labor {
   Labor { before, extra: after - before, early: after * F64(days_early) / interval.days_per_year }
 }
 
-pub fn plan_labor(made: Plan, start: Date) -> Labor {
-  var total = Labor {}
+// The list doesn't say how often the site was visited, so this takes the least that's possible: as
+// often as its most frequent task.
+fn visit_labor(made: Plan, terms: Terms) -> Labor {
+  hours = F64(terms.visit_minutes) / 60.0
+  busiest = made.placements.max_by(placed => placed.task.interval.times_a_year())
+    else panic("a plan has a task")
+  before = hours * busiest.task.interval.times_a_year()
+  Labor { before, extra: hours * made.services[0].interval.times_a_year() - before }
+}
+
+pub fn plan_labor(made: Plan, terms: Terms) -> Labor {
+  var total = visit_labor(made, terms)
   for placed in made.placements {
-    total.add(task_labor(placed.task, made.services[placed.level], start))
+    total.add(task_labor(placed.task, made.services[placed.level], terms.start))
   }
 
   total

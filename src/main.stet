@@ -4,7 +4,7 @@ import io
 import time { Date }
 import ./conversion
 import ./levels { LevelLimit }
-import ./plan { Terms }
+import ./plan { Terms, VisitMinutes }
 import ./plan_file
 import ./report
 import ./task_list
@@ -13,10 +13,11 @@ import ./task_list
 data Options {
   // a CSV file with the columns transmitter, task, interval, last_done, minutes, condition
   tasks: cli.File,
-  start: Date,             // the first day of the new system, such as 2027-02-01
-  levels: LevelLimit = 4,  // the most levels that a transmitter may have
-  days_only: Bool,         // never plan in calendar months
-  out: cli.File?,          // also write the plans to this file, as CSV
+  start: Date,                      // the first day of the new system, such as 2027-02-01
+  levels: LevelLimit = 4,           // the most levels that a transmitter may have
+  visit_minutes: VisitMinutes = 0,  // the travel and setup for each visit
+  days_only: Bool,                  // never plan in calendar months
+  out: cli.File?,                   // also write the plans to this file, as CSV
 }
 
 Options is cli.Cli { tasks as "TASKS", start as "--start DATE" }
@@ -37,6 +38,7 @@ fn run(options: Options) {
     start: options.start,
     max_levels: options.levels,
     has_months: not options.days_only,
+    visit_minutes: options.visit_minutes,
   }
 
   conversions = transmitters.map(each => conversion.convert(each, terms))

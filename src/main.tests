@@ -76,6 +76,16 @@ test "fewer levels cost more labor" with scenarios {
   })
 }
 
+test "travel counts against more frequent visits, and is in the extra labor" with scenarios {
+  rows = "N,Fan,30d,,6,\nN,Mast,50d,,600,\n"
+  with_tool(() => {
+    // There are 2.435 more visits a year, which each take 6 minutes and the travel.
+    near = run_on(rows, "--visit-minutes 54").stdout
+    expect near.contains("1      25 days") and near.contains("Extra labor: 2.43 hours")
+    expect run_on(rows, "--visit-minutes 1440").stdout.contains("1      30 days")
+  })
+}
+
 test "months are kept unless the new system or the start date rules them out" with scenarios {
   with_tool(() => {
     expect run_on("N,Fan,3m,,5,\n").stdout.contains("1      3 months")

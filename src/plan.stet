@@ -18,8 +18,14 @@ pub data Placement { task: Task, level: Size }
 // visit is the starting point.
 pub data Plan { services: List<Service>, placements: List<Placement>, cycle_length: Int }
 
-// The day that the new system takes over, and what it can express.
-pub data Terms { start: Date, max_levels: LevelLimit, has_months: Bool = true }
+pub type VisitMinutes = Int where it >= 0
+
+pub data Terms {
+  start: Date,  // The new system takes over on this day.
+  max_levels: LevelLimit,
+  has_months: Bool = true,
+  visit_minutes: VisitMinutes = 0,  // Each visit takes this long, on top of its tasks.
+}
 
 pub fn make(tasks: [Task], terms: Terms) -> Plan {
   require tasks.size >= 1
@@ -37,8 +43,7 @@ pub fn make(tasks: [Task], terms: Terms) -> Plan {
     :days
   }
 
-  work = tasks.map(task => Work { interval: task.interval.limit_in(unit), minutes: task.minutes })
-  nested = levels.choose(work, terms.max_levels)
+  nested = levels.choose(work_of(tasks, unit, terms.visit_minutes), terms.max_levels)
   placements = tasks.map(task => place(task, nested, unit))
   carried = needs(placements, nested.intervals.size, unit, start)
   first = entry.choose(nested, unit, carried, slots.on_or_after(start, unit))
@@ -66,6 +71,14 @@ pub fn make(tasks: [Task], terms: Terms) -> Plan {
 fn suits_months(task: Task, start: Date) -> Bool {
   task.interval.unit is :months
     and slots.on_or_after(start, :months) <= slots.on_or_before(task.deadline(start), :months)
+}
+
+// Making the visit is one more piece of work in the smallest service.
+fn work_of(tasks: [Task], unit: Unit, visit_minutes: VisitMinutes) -> List<Work> {
+  work = tasks.map(task => Work { interval: task.interval.limit_in(unit), minutes: task.minutes })
+  if visit_minutes == 0 { return work }
+  shortest = work.min_by(item => item.interval) else panic("there is a task")
+  work + [Work { interval: shortest.interval, minutes: visit_minutes }]
 }
 
 fn place(task: Task, nested: Levels, unit: Unit) -> Placement {

@@ -8,7 +8,7 @@ import ./task { Condition, Task }
 
 pub fn text(conversions: [Conversion], terms: Terms) -> Text {
   sections = conversions.map(converted => transmitter_section(converted, terms))
-  (sections + [summary(conversions, terms.start)]).join("\n")
+  (sections + [summary(conversions, terms)]).join("\n")
 }
 
 fn transmitter_section(converted: Conversion, terms: Terms) -> Text {
@@ -38,7 +38,7 @@ fn plan_parts(made: Plan, terms: Terms) -> List<Text> {
   }
 
   if not shortened(made).is_empty() { parts.push(shortened_table(made, start)) }
-  parts + [labor_lines(plan_labor(made, start))]
+  parts + [labor_lines(plan_labor(made, terms))]
 }
 
 fn level_table(made: Plan) -> Text {
@@ -110,13 +110,13 @@ fn labor_lines(labor: Labor) -> Text {
     """
 }
 
-fn summary(conversions: [Conversion], start: Date) -> Text {
+fn summary(conversions: [Conversion], terms: Terms) -> Text {
   var labor = Labor {}, planned = 0, overdue = 0, shorter = 0
   for converted in conversions {
     made = converted.plan else continue
-    labor.add(plan_labor(made, start))
+    labor.add(plan_labor(made, terms))
     planned += made.placements.size
-    overdue += made.placements.count(placed => placed.task.is_overdue(start))
+    overdue += made.placements.count(placed => placed.task.is_overdue(terms.start))
     shorter += shortened(made).size
   }
 
