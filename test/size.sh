@@ -1,0 +1,27 @@
+#!/bin/sh
+# Runs a very large fleet, and the longest intervals that fit in the calendar, through $PROGRAM.
+set -eu
+
+header=transmitter,task,interval,last_done,minutes,condition
+
+awk -v header="$header" 'BEGIN {
+  print header
+  n = split("1w,2w,30d,45d,2m,3m,6m,1y,2y,5y", intervals, ",")
+  for (site = 0; site < 2000; site++)
+    for (task = 0; task < 50; task++)
+      printf "TX %d,Task %d,%s,2027-01-%02d,%d,\n",
+        site, task, intervals[task % n + 1], (site + task) % 31 + 1, (site * task) % 240 + 5
+}' > fleet.csv
+"$PROGRAM" fleet.csv --start 2027-02-01 --out plan.csv > report
+grep -q 'Tasks planned: 100000 ' report
+[ "$(wc -l < plan.csv)" -eq 100001 ]
+
+# Doubling from one day gives as many levels as there can be, and a cycle of millions of visits.
+awk -v header="$header" 'BEGIN {
+  print header
+  for (days = 1; days <= 3652424; days *= 2) printf "TX,Task %d,%dd,,%d,\n", days, days, days
+  print "TX,Longest,3652424d,0000-01-01,1,"
+}' > long.csv
+"$PROGRAM" long.csv --start 0000-01-01 --levels 99 > report
+grep -q 'with visit 2097152 of 2097152 ' report
+grep -q '^  22  *2,097,152 days' report
