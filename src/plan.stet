@@ -34,6 +34,7 @@ pub fn make(tasks: [Task], terms: Terms) -> Plan {
   claim promises.meets_due_dates(result, terms.start)
   claim promises.does_overdue_tasks_first(result, terms.start)
   claim promises.has_nested_levels(result, terms.max_levels)
+  claim promises.starts_within_the_cycle(result)
   claim promises.dates_follow_the_cycle(result, terms.start)
 
   start = terms.start

@@ -42,6 +42,14 @@ pub spec fn has_nested_levels(plan: Plan, max_levels: Int) -> Bool {
   }
 }
 
+// The cycle lasts one interval of the largest service, and the plan starts with one of its visits.
+pub spec fn starts_within_the_cycle(plan: Plan) -> Bool {
+  plan.services.first() is some(smallest)
+    and plan.services.last() is some(largest)
+    and plan.cycle_length * smallest.interval.count == largest.interval.count
+    and 1 <= smallest.first_visit <= plan.cycle_length
+}
+
 // Counting visits from the starting point, each service does come round on the date that's given.
 pub spec fn dates_follow_the_cycle(plan: Plan, start: Date) -> Bool {
   every service in plan.services {
