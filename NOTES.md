@@ -14,3 +14,16 @@
 4. Each level's interval is an exact whole multiple of the level below, and there are no more levels than the new system allows.
 5. Every date in a plan is one that the cycle really reaches from its starting point, and none is before the start date.
 6. No task is lost: each one is in a plan, or is reported as one that can't be expressed.
+
+## Other rules
+- One bad row refuses the whole list, and nothing is written.
+- A last completion date after the start date is refused, and so is a task that's next due after the year 9999.
+- Names are compared without case or surrounding spaces. A transmitter can't have two tasks of one name.
+- Cells may be separated by commas, semicolons, tabs or bars. Headings may be in any case, and other columns are ignored.
+- `last_done` and `minutes` are ignored for a task that has no interval.
+- A month after January 31 is the last day of February.
+- If the start date is after the 28th and a task is due by the end of that month, its transmitter is planned in days, and the report says why.
+- The levels don't depend on what's due, apart from that choice of days. Of equally cheap levels, those with fewer visits win, and of equally cheap starting points, the lowest visit number.
+- The first visit is as late as the due dates allow, even if that's more than one interval after the start date.
+- Yearly labor takes a year as 365.2425 days. Work brought forward is each task's labor times the part of its new interval by which it's early.
+- With `--visit-minutes`, the labor totals include the visits, and the old system is taken to have had as many as its most frequent task.
