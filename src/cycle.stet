@@ -25,20 +25,7 @@ pub fn visits_until(levels: Levels, level: Size, visit: Size) -> Size {
   claim comes_round(levels, level, visit + result)
   claim every sooner in visit..visit + result { not comes_round(levels, level, sooner) }
 
-  visits = period(levels, level)
-  wait = (-visit).floor_mod(visits)
-  prove every n in visit..visit + wait + 1 {
-    comes_round(levels, level, n) == (n % visits == 0)
-  } by {
-    comes_round_each_period(levels, level, n)
-  }
-
-  wait
-}
-
-proof fn comes_round_each_period(levels: Levels, level: Size, visit: Int) {
-  require level < levels.intervals.size, visit >= 0
-  claim comes_round(levels, level, visit) == (visit % period(levels, level) == 0)
+  (-visit).floor_mod(period(levels, level))
 }
 
 // A larger service never falls on a visit that a smaller one would skip, so it can include it.
@@ -52,11 +39,6 @@ pub proof fn larger_services_include_smaller(
   claim comes_round(levels, smaller, visit)
 
   nests_all_the_way(levels, smaller, larger)
-  multiple_of_multiple(
-    visit * levels.intervals[0],
-    levels.intervals[larger],
-    levels.intervals[smaller],
-  )
 }
 
 proof fn nests_all_the_way(levels: Levels, smaller: Size, larger: Size) {
@@ -65,16 +47,4 @@ proof fn nests_all_the_way(levels: Levels, smaller: Size, larger: Size) {
 
   if smaller == larger { return }
   nests_all_the_way(levels, smaller, larger - 1)
-  multiple_of_multiple(
-    levels.intervals[larger],
-    levels.intervals[larger - 1],
-    levels.intervals[smaller],
-  )
-}
-
-proof fn multiple_of_multiple(large: Int, middle: Int, small: Int) {
-  require large >= 0, middle >= 1, small >= 1, large % middle == 0, middle % small == 0
-  claim large % small == 0
-
-  division_is_unique(large, small, large / middle * (middle / small), 0)
 }

@@ -107,16 +107,9 @@ proof fn safe_days_end_first(interval: Interval, days: Count, done: Date) {
   }
 
   limit = interval.after(done) else return
-  time.epoch_day_round_trip(done)
-  time.epoch_day_round_trip(limit)
-  time.date_round_trip_from_day(time.epoch_day(done) + interval.count)
-  time.date_round_trip_from_day(time.epoch_day(done) + days)
   if interval.unit is :months {
     months_last_their_safe_days(done, limit, interval.count / 12, interval.count % 12)
   }
-
-  due = done.plus_days(days) else return
-  time.epoch_day_is_monotonic(limit, due)
 }
 
 proof fn months_last_their_safe_days(from: Date, to: Date, years: Int, months: Int) {

@@ -53,6 +53,7 @@ pub fn make(tasks: [Task], terms: Terms) -> Plan {
   prove every placed in placements {
     services[placed.level].first_date <= placed.task.deadline(start)
   } by {
+    // The entry is in time by its slots, and so by its dates.
     slots.keep_the_order_of_dates(
       services[placed.level].first_date,
       placed.task.deadline(start),
@@ -61,6 +62,7 @@ pub fn make(tasks: [Task], terms: Terms) -> Plan {
   }
 
   prove every service in services { service.first_date >= start } by {
+    // In the same way, no slot is before the start's.
     slots.keep_the_order_of_dates(service.first_date, start, unit)
   }
 

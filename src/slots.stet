@@ -32,7 +32,6 @@ pub fn on_or_after(date: Date, unit: Unit) -> Slot {
 pub fn date_of(slot: Slot, unit: Unit) -> Date {
   claim is_date_of(result, slot, unit)
 
-  proof time.date_round_trip_from_day(slot)
   match unit {
     :days => Date.from_day_number(slot)
     :months => {
@@ -50,14 +49,9 @@ pub proof fn keep_the_order_of_dates(visit: Date, other: Date, unit: Unit) {
   require on_or_before(visit, unit) == on_or_after(visit, unit)
   claim if on_or_before(visit, unit) <= on_or_before(other, unit) { visit <= other }
   claim if on_or_before(visit, unit) >= on_or_after(other, unit) { visit >= other }
-
-  time.epoch_day_is_monotonic(visit, other)
-  time.epoch_day_is_monotonic(other, visit)
 }
 
 pub proof fn follow_the_calendar(from: Date, to: Date, slot: Int, count: Size, unit: Unit) {
   require is_date_of(from, slot, unit), is_date_of(to, slot + count * per(unit), unit)
   claim unit.add(from, count) == to
-
-  time.epoch_day_round_trip(to)
 }
