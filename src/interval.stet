@@ -1,5 +1,6 @@
 // How often something is done, in days or in calendar months.
 import time { Date }
+import ./calendar
 
 // The calendar runs from the year 0 to 9999, so nothing can recur less often than this.
 const max_days = 3_652_424
@@ -40,12 +41,12 @@ pub fn Interval.parse(text: Str) -> Interval? {
 }
 
 // Returns when work that was done on `date` is next due, or none if that's after the year 9999.
-pub fn Interval.after(self, date: Date) -> Date? { @unit.add(date, @count) }
+pub fn Interval.after(self, date: Date) -> Date? {
+  claim result == calendar.later(date, @count, @unit)
 
-pub fn Unit.add(self, date: Date, count: Int) -> Date? {
-  match self {
-    :days => date.plus_days(count)
-    :months => date.plus_months(count)
+  match @unit {
+    :days => date.plus_days(@count)
+    :months => date.plus_months(@count)
   }
 }
 
@@ -78,7 +79,9 @@ pub fn Interval.times_a_year(self) -> F64 {
 pub spec fn Interval.is_no_longer_than(self, other: Interval) -> Bool {
   opaque
   every done: Date {
-    if other.after(done) is some(limit) { @after(done) is some(due) and due <= limit }
+    if calendar.later(done, other.count, other.unit) is some(limit) {
+      calendar.later(done, @count, @unit) is some(due) and due <= limit
+    }
   }
 }
 
@@ -94,7 +97,9 @@ proof fn safe_days_are_no_longer(interval: Interval, days: Count) {
   require days <= interval.safe_days()
   claim Interval { count: days, unit: :days }.is_no_longer_than(interval)
   prove every done: Date {
-    if interval.after(done) is some(limit) { done.plus_days(days) is some(due) and due <= limit }
+    if calendar.later(done, interval.count, interval.unit) is some(limit) {
+      calendar.later(done, days, :days) is some(due) and due <= limit
+    }
   } by {
     safe_days_end_first(interval, days, done)
   }
@@ -102,11 +107,11 @@ proof fn safe_days_are_no_longer(interval: Interval, days: Count) {
 
 proof fn safe_days_end_first(interval: Interval, days: Count, done: Date) {
   require days <= interval.safe_days()
-  claim if interval.after(done) is some(limit) {
-    done.plus_days(days) is some(due) and due <= limit
+  claim if calendar.later(done, interval.count, interval.unit) is some(limit) {
+    calendar.later(done, days, :days) is some(due) and due <= limit
   }
 
-  limit = interval.after(done) else return
+  limit = calendar.later(done, interval.count, interval.unit) else return
   if interval.unit is :months {
     months_last_their_safe_days(done, limit, interval.count / 12, interval.count % 12)
   }

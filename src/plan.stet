@@ -1,5 +1,6 @@
 // Turns one transmitter's tasks into its plan.
 import time { Date }
+import ./calendar
 import ./cycle
 import ./entry { Entry, Need }
 import ./interval { Interval, Unit }
@@ -110,7 +111,8 @@ fn service_at(nested: Levels, unit: Unit, level: Size, first: Entry) -> Service 
   claim (result.first_visit == first.visit) == slots.is_date_of(result.first_date, first.slot, unit)
   claim every from: Date {
     if slots.is_date_of(from, first.slot, unit) {
-      unit.add(from, (result.first_visit - first.visit) * nested.intervals[0]) == result.first_date
+      calendar.later(from, (result.first_visit - first.visit) * nested.intervals[0], unit)
+        == result.first_date
     }
   } by {
     slots.follow_the_calendar(

@@ -1,5 +1,6 @@
 // What every plan promises, in the terms of the spec. `plan.make` claims each of these.
 import time { Date }
+import ./calendar
 import ./plan { Plan }
 import ./task { Task }
 
@@ -59,6 +60,6 @@ pub spec fn dates_follow_the_cycle(plan: Plan, start: Date) -> Bool {
     service.first_date >= start
       and 1 <= smallest.first_visit <= service.first_visit
       and service.first_visit * step % service.interval.count == 0
-      and smallest.interval.unit.add(smallest.first_date, wait) == service.first_date
+      and calendar.later(smallest.first_date, wait, smallest.interval.unit) == service.first_date
   }
 }

@@ -5,6 +5,7 @@
 // 28th are: a visit on the 31st would move to February 28, and the next would come over a month
 // later.
 import time { Date }
+import ./calendar
 import ./interval { Unit }
 
 const per_month = 28
@@ -53,5 +54,5 @@ pub proof fn keep_the_order_of_dates(visit: Date, other: Date, unit: Unit) {
 
 pub proof fn follow_the_calendar(from: Date, to: Date, slot: Int, count: Size, unit: Unit) {
   require is_date_of(from, slot, unit), is_date_of(to, slot + count * per(unit), unit)
-  claim unit.add(from, count) == to
+  claim calendar.later(from, count, unit) == to
 }
