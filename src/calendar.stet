@@ -21,3 +21,12 @@ pub spec fn later(from: Date, count: Int, unit: Unit) -> Date? {
     }
   }
 }
+
+// Counting on from each visit gives the same dates as counting from the first. That isn't so after
+// the 28th: January 31 leads to February 28, and that to March 28.
+pub proof fn waits_add_up(first: Date, second: Date, wait: Int, more: Int, unit: Unit) {
+  require unit is :days or first.day <= 28
+  require later(first, wait, unit) == second, more >= 1
+  claim later(second, more, unit) == later(first, wait + more, unit)
+  claim if later(second, more, unit) is some(third) { second < third }
+}

@@ -37,6 +37,8 @@ pub fn make(tasks: [Task], terms: Terms) -> Plan {
   claim promises.has_nested_levels(result, terms.max_levels)
   claim promises.starts_within_the_cycle(result)
   claim promises.dates_follow_the_cycle(result, terms.start)
+  claim promises.keeps_months_to_the_28th(result)
+  claim promises.never_leaves_a_task_waiting(result) by { every_task_comes_round_in_time(result) }
 
   start = terms.start
   unit: Unit = if terms.has_months and tasks.all(task => suits_months(task, start)) {
@@ -147,4 +149,38 @@ fn needs(placements: [Placement], level_count: Size, unit: Unit, start: Date) ->
   }
 
   found
+}
+
+proof fn every_task_comes_round_in_time(plan: Plan) {
+  require promises.lengthens_no_interval(plan), promises.keeps_months_to_the_28th(plan)
+  require every service in plan.services {
+    service.interval.unit == plan.services[0].interval.unit
+      and service.interval.count % plan.services[0].interval.count == 0
+  }
+
+  claim promises.never_leaves_a_task_waiting(plan)
+
+  prove every placed in plan.placements {
+    every visit: Int { promises.is_done_again_in_time(plan, placed, visit) }
+  } by {
+    task_comes_round_in_time(plan, placed, visit)
+  }
+}
+
+proof fn task_comes_round_in_time(plan: Plan, placed: Placement, visit: Int) {
+  require placed.level < plan.services.size
+  require plan.services[placed.level].interval.is_no_longer_than(placed.task.interval)
+  require plan.services[placed.level].interval.unit == plan.services[0].interval.unit
+  require plan.services[placed.level].interval.count % plan.services[0].interval.count == 0
+  require plan.services[0].interval.unit is :days or plan.services[0].first_date.day <= 28
+  claim promises.is_done_again_in_time(plan, placed, visit)
+
+  (smallest, own) = (plan.services[0], plan.services[placed.level])
+  done = promises.date_of_visit(smallest, visit) else return
+  wait = (visit - smallest.first_visit) * smallest.interval.count
+  next = visit + own.interval.count / smallest.interval.count
+  prove next * smallest.interval.count == visit * smallest.interval.count + own.interval.count
+  calendar.waits_add_up(smallest.first_date, done, wait, own.interval.count, own.interval.unit)
+  prove promises.date_of_visit(smallest, next)
+    == calendar.later(done, own.interval.count, own.interval.unit)
 }

@@ -1,7 +1,7 @@
 // What every plan promises, in the terms of the spec. `plan.make` claims each of these.
 import time { Date }
 import ./calendar
-import ./plan { Plan }
+import ./plan { Placement, Plan, Service }
 import ./task { Task }
 
 pub spec fn places_every_task(plan: Plan, tasks: [Task]) -> Bool {
@@ -55,11 +55,49 @@ pub spec fn starts_within_the_cycle(plan: Plan) -> Bool {
 pub spec fn dates_follow_the_cycle(plan: Plan, start: Date) -> Bool {
   every service in plan.services {
     smallest = plan.services[0]
-    step = smallest.interval.count
-    wait = (service.first_visit - smallest.first_visit) * step
     service.first_date >= start
       and 1 <= smallest.first_visit <= service.first_visit
-      and service.first_visit * step % service.interval.count == 0
-      and calendar.later(smallest.first_date, wait, smallest.interval.unit) == service.first_date
+      and is_part_of_visit(service, smallest, service.first_visit)
+      and date_of_visit(smallest, service.first_visit) == service.first_date
   }
+}
+
+// Every month has these days, so no visit slides to the end of a short month and back.
+pub spec fn keeps_months_to_the_28th(plan: Plan) -> Bool {
+  every service in plan.services {
+    if service.interval.unit is :months { service.first_date.day <= 28 }
+  }
+}
+
+// However long the plan runs, each time that a task is done there's a later visit that does it
+// again, by the day on which the old system would have had it due.
+pub spec fn never_leaves_a_task_waiting(plan: Plan) -> Bool {
+  every placed in plan.placements {
+    every visit: Int { is_done_again_in_time(plan, placed, visit) }
+  }
+}
+
+pub spec fn is_done_again_in_time(plan: Plan, placed: Placement, visit: Int) -> Bool {
+  opaque
+  smallest = plan.services.first() else return false
+  own = plan.services.get(placed.level) else return false
+  if not is_part_of_visit(own, smallest, visit) { return true }
+  done = date_of_visit(smallest, visit) else return true
+  due = calendar.later(done, placed.task.interval.count, placed.task.interval.unit) else return true
+
+  next = visit + own.interval.count / smallest.interval.count
+  is_part_of_visit(own, smallest, next)
+    and date_of_visit(smallest, next) is some(again)
+    and done < again <= due
+}
+
+// These two say how the new system runs a plan. It knows only the intervals and the starting
+// point, and here its visits go on being numbered past the end of the cycle.
+pub spec fn is_part_of_visit(service: Service, smallest: Service, visit: Int) -> Bool {
+  visit * smallest.interval.count % service.interval.count == 0
+}
+
+pub spec fn date_of_visit(smallest: Service, visit: Int) -> Date? {
+  wait = (visit - smallest.first_visit) * smallest.interval.count
+  calendar.later(smallest.first_date, wait, smallest.interval.unit)
 }
