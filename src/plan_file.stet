@@ -1,52 +1,124 @@
 // Writes the plans as CSV for the new system to import, with a row for each planned task.
+part proofs/plan_file
+
 import csv
-import time { Date }
+import system
+import time
 import ./conversion { Conversion }
-import ./interval { Unit }
 import ./plan { Placement, Plan }
 
-data Row {
-  transmitter: Text,
-  start_date: Date,
-  start_visit: Int,
-  cycle_length: Int,
-  level: Int,
-  interval: Int,
-  unit: Unit,
-  first_date: Date,
-  task: Text,
-  minutes: Int,
+const header: List<Text> = [
+  "transmitter", "start_date", "start_visit", "cycle_length", "level", "interval", "unit",
+  "first_date", "task", "minutes",
+]
+
+// Read as CSV, the file has the header, then the rows of each transmitter, and nothing else.
+pub spec fn holds_the_plans(file: [u8], conversions: [Conversion]) -> Bool {
+  csv.is_table(file, ',', system.no_limit)
+    and csv.table_of(file, ',')
+      == [headings()] + conversions.flat_map(converted => rows_for(converted))
 }
 
-Row is csv.Csv
+// The claim has its own copy of the header, so that it notices a column that's mislabeled.
+pub spec fn headings() -> [[u8]] {
+  bytes_of([
+    "transmitter", "start_date", "start_visit", "cycle_length", "level", "interval", "unit",
+    "first_date", "task", "minutes",
+  ])
+}
+
+// Each task has one row, and the smaller services come first.
+pub spec fn rows_for(converted: Conversion) -> [[[u8]]] {
+  made = converted.plan else return []
+  made.placements
+    .sorted_by(placed => placed.level)
+    .map(placed => cells_for(converted.name, made, placed))
+}
+
+pub spec fn cells_for(transmitter: Str, made: Plan, placed: Placement) -> [[u8]] {
+  smallest = made.services.first() else return []
+  own = made.services.get(placed.level) else return []
+  [
+    transmitter.bytes,
+    time.date_text(smallest.first_date),
+    signed_decimal(smallest.first_visit),
+    signed_decimal(made.cycle_length),
+    signed_decimal(placed.level + 1),
+    signed_decimal(own.interval.count),
+    if own.interval.unit is :days { "days".bytes } else { "months".bytes },
+    time.date_text(own.first_date),
+    placed.task.name.bytes,
+    signed_decimal(placed.task.minutes),
+  ]
+}
+
+pub spec fn bytes_of(cells: [Text]) -> [[u8]] { cells.map(cell => cell.bytes) }
 
 pub fn text(conversions: [Conversion]) -> Text {
+  claim holds_the_plans(result, conversions)
+
   var writer = csv.Writer.for_programs(',', line_ending: :lf)
-  writer.write_header<Row>()
-  for converted in conversions {
+  spec var written: [List<Text>] = []
+  write(edit writer, header, proof_only(written))
+  spec written = [header]
+  for at, converted in conversions {
+    invariant has_written(writer, written)
+    invariant written.map(bytes_of)
+      == [headings()] + conversions[..at].flat_map(each => rows_for(each))
+
     made = converted.plan else continue
-    for placed in made.placements.sorted_by(placed => placed.level) {
-      writer.write_record(row(converted.name, made, placed)) catch _ {
-        panic("every field of a row fits in a cell")
-      }
+    placements = made.placements.sorted_by(placed => placed.level)
+    spec earlier = written.map(bytes_of)
+    for i, placed in placements {
+      invariant has_written(writer, written)
+      invariant written.map(bytes_of)
+        == earlier + placements[..i].map(each => cells_for(converted.name, made, each))
+
+      cells = row(converted.name, made, placed)
+      write(edit writer, cells, proof_only(written))
+      spec written = written + [cells]
     }
+
+    proof in_level_order(converted, made, placements)
+    prove written.map(bytes_of) == earlier + rows_for(converted)
+    prove conversions[..at + 1].flat_map(each => rows_for(each))
+      == conversions[..at].flat_map(each => rows_for(each)) + rows_for(converted)
   }
 
+  proof reads_back(writer.pending_text(), written)
   writer.take_text()
 }
 
-fn row(transmitter: Str, made: Plan, placed: Placement) -> Row {
-  service = made.services[placed.level]
-  Row {
+fn write(edit writer: csv.Writer, cells: [Text], written: ProofOnly<List<List<Text>>>) {
+  proved require has_written(writer, written) and cells.size == header.size
+  claim has_written(writer, written + [cells])
+
+  spec before = writer.pending_text()
+  writer.write_row(cells)
+  prove (written + [cells])[..written.size] == written
+  proof csv.written_table_grows(
+    writer.pending_text(),
+    before,
+    written + [cells],
+    written.size,
+    writer,
+  )
+}
+
+fn row(transmitter: Str, made: Plan, placed: Placement) -> List<Text> {
+  claim bytes_of(result) == cells_for(transmitter, made, placed) and result.size == header.size
+
+  (start, service) = (made.services[0], made.services[placed.level])
+  [
     transmitter,
-    start_date: made.services[0].first_date,
-    start_visit: made.services[0].first_visit,
-    cycle_length: made.cycle_length,
-    level: placed.level + 1,
-    interval: service.interval.count,
-    unit: service.interval.unit,
-    first_date: service.first_date,
-    task: placed.task.name,
-    minutes: placed.task.minutes,
-  }
+    "{start.first_date}",
+    "{start.first_visit}",
+    "{made.cycle_length}",
+    "{placed.level + 1}",
+    "{service.interval.count}",
+    service.interval.unit.name,
+    "{service.first_date}",
+    placed.task.name,
+    "{placed.task.minutes}",
+  ]
 }
