@@ -7,6 +7,16 @@ test "weeks are read as days, and years as months" {
   expect "{span("2y")}" == "24 months"
 }
 
+test "each spelling of a unit is read as that unit" (number: u8) {
+  (count, gap) = (Int(number) + 1, each("", " "))
+  expect span("{count}{gap}{each("d", "day", "days")}") == Interval { count, unit: :days }
+  expect span("{count}{gap}{each("w", "week", "weeks")}")
+    == Interval { count: count * 7, unit: :days }
+  expect span("{count}{gap}{each("m", "month", "months")}") == Interval { count, unit: :months }
+  expect span("{count}{gap}{each("y", "year", "years")}")
+    == Interval { count: count * 12, unit: :months }
+}
+
 test "anything but a positive whole number and a calendar unit is refused" {
   text =
     each("", "30", "days", "0 days", "-1 days", "1.5 years", "2000 hours", "3é", "1 month or so")

@@ -2,9 +2,8 @@
 import csv
 import time { Date }
 import unicode
-import ./interval { Interval }
-import ./levels { Minutes }
-import ./task { Condition, Task, Transmitter }
+import ./row { BadRow, Row }
+import ./task { Condition, Transmitter }
 
 pub data Problem { line: Size, message: Text }
 
@@ -13,28 +12,16 @@ pub data Refused { problems: List<Problem> }
 
 type Column = transmitter | task | interval | last_done | minutes | condition
 
-table BadRow       | message: Str {
-  no_transmitter   | "the transmitter has no name"
-  no_task          | "the task has no name"
-  repeated         | "this transmitter already has a task of that name"
-  no_trigger       | "the task needs an interval or a condition"
-  interval         | "the interval should be like 30 days, 2 weeks, 6 months or 1 year, and other triggers go under condition"
-  minutes          | "minutes should be a whole number above 0"
-  last_done        | "last_done should be a date like 2027-01-31, or empty if it isn't known"
-  done_after_start | "last_done is after the start date"
-  due_too_late     | "the task is next due after the year 9999"
-}
-
 // Returns the transmitters, and the tasks of each, in the order that they first appear.
 pub fn parse(text: Str, start: Date) -> List<Transmitter> {
   var transmitters = Map<Text, Transmitter>(), seen = Set<(Text, Text)>()
   problems = each_row(text, row => {
-    name = cell(row, :transmitter) else fail BadRow.no_transmitter
-    task_name = cell(row, :task) else fail BadRow.no_task
-    key = unicode.name_key(name)
-    if not seen.add((key, unicode.name_key(task_name))) { fail BadRow.repeated }
-    edit transmitter = transmitters.get_or_insert(key, Transmitter { name })
-    add_task(edit transmitter, task_name, row, start)
+    if row.transmitter.is_empty() { fail BadRow.no_transmitter }
+    if row.task.is_empty() { fail BadRow.no_task }
+    key = unicode.name_key(row.transmitter)
+    if not seen.add((key, unicode.name_key(row.task))) { fail BadRow.repeated }
+    edit transmitter = transmitters.get_or_insert(key, Transmitter { name: row.transmitter })
+    add_task(edit transmitter, row, start)
   })
 
   if not problems.is_empty() { fail Refused { problems } }
@@ -42,7 +29,7 @@ pub fn parse(text: Str, start: Date) -> List<Transmitter> {
 }
 
 // Goes on past a bad row, so that they can all be corrected at once, but stops at broken CSV.
-fn each_row(text: Str, handle: fn(csv.Reader) fails BadRow) -> List<Problem> {
+fn each_row(text: Str, handle: fn(Row) fails BadRow) -> List<Problem> {
   var problems = List<Problem>()
   {
     var reader = csv.named_reader(text, csv.guess_separator(text))
@@ -55,7 +42,7 @@ fn each_row(text: Str, handle: fn(csv.Reader) fails BadRow) -> List<Problem> {
 
     while reader.next() {
       if reader.row.all(value => value.is_blank()) { continue }
-      handle(reader) catch bad {
+      handle(current_row(reader)) catch bad {
         problems.push(Problem { line: reader.line, message: bad.message })
       }
     }
@@ -66,39 +53,29 @@ fn each_row(text: Str, handle: fn(csv.Reader) fails BadRow) -> List<Problem> {
   problems
 }
 
-fn add_task(edit transmitter: Transmitter, name: Str, row: csv.Reader, start: Date) {
-  (interval_text, condition) = (cell(row, :interval), cell(row, :condition))
-  if interval_text is none and condition is none { fail BadRow.no_trigger }
-
-  if interval_text is some(written) {
-    interval = Interval.parse(written) else fail BadRow.interval
-    minutes = read_minutes(row) else fail BadRow.minutes
-    transmitter.tasks.push(Task { name, interval, due: due_date(row, interval, start), minutes })
-  }
-
-  if condition is some(trigger) {
-    has_interval = interval_text is not none
-    transmitter.conditions.push(Condition { task: name, trigger, has_interval })
+fn add_task(edit transmitter: Transmitter, row: Row, start: Date) {
+  if not row.has_interval() and not row.has_condition() { fail BadRow.no_trigger }
+  if row.has_interval() { transmitter.tasks.push(row.to_task(start)) }
+  if row.has_condition() {
+    transmitter.conditions.push(Condition {
+      task: row.task,
+      trigger: row.condition,
+      has_interval: row.has_interval(),
+    })
   }
 }
 
-fn read_minutes(row: csv.Reader) -> Minutes? {
-  written = try cell(row, :minutes)
-  Minutes.of(try written.to_int())
+fn current_row(reader: csv.Reader) -> Row {
+  Row {
+    transmitter: cell(reader, :transmitter),
+    task: cell(reader, :task),
+    interval: cell(reader, :interval),
+    last_done: cell(reader, :last_done),
+    minutes: cell(reader, :minutes),
+    condition: cell(reader, :condition),
+  }
 }
 
-fn due_date(row: csv.Reader, interval: Interval, start: Date) -> Date? {
-  written = try cell(row, :last_done)
-  done = Date.parse(written) else fail BadRow.last_done
-
-  // A mistyped year would otherwise put the task off without anyone noticing.
-  if done > start { fail BadRow.done_after_start }
-  due = interval.after(done) else fail BadRow.due_too_late
-  due
-}
-
-// Returns none for a blank cell.
-fn cell(row: csv.Reader, column: Column) -> Str? {
-  value = unicode.trim(row.get(column.name) else panic("the header has every column"))
-  if value.is_empty() { none } else { value }
+fn cell(reader: csv.Reader, column: Column) -> Str {
+  unicode.trim(reader.get(column.name) else panic("the header has every column"))
 }

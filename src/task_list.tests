@@ -1,4 +1,5 @@
 import ./helpers { date, span }
+import ./task { Task }
 
 const header = "transmitter,task,interval,last_done,minutes,condition\n"
 

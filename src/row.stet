@@ -1,0 +1,72 @@
+// One row of the task list, and the task that it describes.
+import time { Date }
+import ./calendar
+import ./interval { Interval }
+import ./levels { Minutes }
+import ./task { Task }
+
+// The cells have no spaces around them, so a blank one is empty.
+pub data Row {
+  transmitter: Text,
+  task: Text,
+  interval: Text,
+  last_done: Text,
+  minutes: Text,
+  condition: Text,
+}
+
+pub table BadRow   | message: Str {
+  no_transmitter   | "the transmitter has no name"
+  no_task          | "the task has no name"
+  repeated         | "this transmitter already has a task of that name"
+  no_trigger       | "the task needs an interval or a condition"
+  interval         | "the interval should be like 30 days, 2 weeks, 6 months or 1 year, and other triggers go under condition"
+  minutes          | "minutes should be a whole number above 0"
+  last_done        | "last_done should be a date like 2027-01-31, or empty if it isn't known"
+  done_after_start | "last_done is after the start date"
+  due_too_late     | "the task is next due after the year 9999"
+}
+
+pub fn Row.has_interval(self) -> Bool { not @interval.is_empty() }
+
+pub fn Row.has_condition(self) -> Bool { not @condition.is_empty() }
+
+pub spec fn Row.describes_task(self, task: Task) -> Bool {
+  task.name == @task
+    and Interval.parse(@interval) == task.interval
+    and parsed_int(@minutes) == task.minutes
+    // It's due one interval after it was last done.
+    and if @last_done == "" {
+      task.due is none
+    } else {
+      time.parsed_date(@last_done) is some(done)
+        and task.due is some(due)
+        and calendar.later(done, task.interval.count, task.interval.unit) == due
+    }
+}
+
+pub fn Row.to_task(self, start: Date) -> Task {
+  claim if succeeds { @describes_task(result) }
+
+  // No date in the list puts a task off for more than one interval from the start.
+  claim if succeeds and result.due is some(due) {
+    calendar.later(start, result.interval.count, result.interval.unit) is not some(limit)
+      or due <= limit
+  }
+
+  interval = Interval.parse(@interval) else fail BadRow.interval
+  minutes = @read_minutes() else fail BadRow.minutes
+  Task { name: @task, interval, due: @due_date(interval, start), minutes }
+}
+
+fn Row.read_minutes(self) -> Minutes? { Minutes.of(try @minutes.to_int()) }
+
+fn Row.due_date(self, interval: Interval, start: Date) -> Date? {
+  if @last_done.is_empty() { return none }
+  done = Date.parse(@last_done) else fail BadRow.last_done
+
+  // A mistyped year would otherwise put the task off without anyone noticing.
+  if done > start { fail BadRow.done_after_start }
+  due = interval.after(done) else fail BadRow.due_too_late
+  due
+}
