@@ -3,7 +3,7 @@ import time { Date }
 import ./calendar
 import ./interval { Interval }
 import ./levels { Minutes }
-import ./task { Task }
+import ./task { Condition, Task }
 
 // The cells have no spaces around them, so a blank one is empty.
 pub data Row {
@@ -43,6 +43,18 @@ pub spec fn Row.describes_task(self, task: Task) -> Bool {
         and task.due is some(due)
         and calendar.later(done, task.interval.count, task.interval.unit) == due
     }
+}
+
+pub spec fn Row.describes_condition(self, condition: Condition) -> Bool {
+  condition.task == @task
+    and condition.trigger == @condition
+    and condition.has_interval == (@interval != "")
+}
+
+pub spec fn Row.is_task(self) -> Bool { @interval != "" or @condition != "" }
+
+pub fn Row.to_condition(self) -> Condition {
+  Condition { task: @task, trigger: @condition, has_interval: @has_interval() }
 }
 
 pub fn Row.to_task(self, start: Date) -> Task {

@@ -2,8 +2,9 @@
 import csv
 import time { Date }
 import unicode
+import ./fleet { Fleet }
 import ./row { BadRow, Row }
-import ./task { Condition, Transmitter }
+import ./task { Transmitter }
 
 pub data Problem { line: Size, message: Text }
 
@@ -14,18 +15,10 @@ type Column = transmitter | task | interval | last_done | minutes | condition
 
 // Returns the transmitters, and the tasks of each, in the order that they first appear.
 pub fn parse(text: Str, start: Date) -> List<Transmitter> {
-  var transmitters = Map<Text, Transmitter>(), seen = Set<(Text, Text)>()
-  problems = each_row(text, row => {
-    if row.transmitter.is_empty() { fail BadRow.no_transmitter }
-    if row.task.is_empty() { fail BadRow.no_task }
-    key = unicode.name_key(row.transmitter)
-    if not seen.add((key, unicode.name_key(row.task))) { fail BadRow.repeated }
-    edit transmitter = transmitters.get_or_insert(key, Transmitter { name: row.transmitter })
-    add_task(edit transmitter, row, start)
-  })
-
+  var found = Fleet.new()
+  problems = each_row(text, row => found.add(row, start))
   if not problems.is_empty() { fail Refused { problems } }
-  transmitters.values()
+  found.transmitters()
 }
 
 // Goes on past a bad row, so that they can all be corrected at once, but stops at broken CSV.
@@ -51,18 +44,6 @@ fn each_row(text: Str, handle: fn(Row) fails BadRow) -> List<Problem> {
   }
 
   problems
-}
-
-fn add_task(edit transmitter: Transmitter, row: Row, start: Date) {
-  if not row.has_interval() and not row.has_condition() { fail BadRow.no_trigger }
-  if row.has_interval() { transmitter.tasks.push(row.to_task(start)) }
-  if row.has_condition() {
-    transmitter.conditions.push(Condition {
-      task: row.task,
-      trigger: row.condition,
-      has_interval: row.has_interval(),
-    })
-  }
 }
 
 fn current_row(reader: csv.Reader) -> Row {

@@ -1,5 +1,5 @@
 import ./helpers { date, span }
-import ./task { Task }
+import ./task { Condition, Task }
 
 const header = "transmitter,task,interval,last_done,minutes,condition\n"
 
@@ -86,4 +86,9 @@ test "no row is lost or given to another transmitter" (samples: List<(Site, Kind
     expect noted_at.map(each => each.name).join(",")
       == if kind.has_condition { site.name } else { "" }
   }
+}
+
+test "a refused row's name still counts against a later one" {
+  expect refusal("{header}N,Fan,soon,,5,\nN,Fan,7d,,5,\n")
+    == "2: {BadRow.interval.message}; 3: {BadRow.repeated.message}"
 }
