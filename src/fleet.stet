@@ -6,16 +6,23 @@ import ./task { Task, Transmitter }
 
 // Each row belongs to exactly one of the transmitters, which has just what its own rows describe.
 pub spec fn accounts_for(transmitters: [Transmitter], rows: [Row]) -> Bool {
-  (every row in rows {
-    row.is_task()
-      and any transmitter in transmitters { key_of(transmitter.name) == key_of(row.transmitter) }
-  })
-    and (every j in 0..transmitters.size {
-      every i in 0..j { key_of(transmitters[i].name) != key_of(transmitters[j].name) }
+  have_different_names(transmitters)
+    and (every row in rows {
+      row.has_trigger() and has_name(transmitters, row.transmitter)
     })
     and every transmitter in transmitters {
       is_made_of(transmitter, rows_of(rows, key_of(transmitter.name)))
     }
+}
+
+pub spec fn have_different_names(transmitters: [Transmitter]) -> Bool {
+  every j in 0..transmitters.size {
+    every i in 0..j { key_of(transmitters[i].name) != key_of(transmitters[j].name) }
+  }
+}
+
+pub spec fn has_name(transmitters: [Transmitter], name: Str) -> Bool {
+  any transmitter in transmitters { key_of(transmitter.name) == key_of(name) }
 }
 
 pub spec fn key_of(name: Str) -> [u8] { unicode.name_key(name).bytes }
@@ -44,7 +51,7 @@ pub type Fleet {
   pub readonly rows: ProofOnly<List<Row>> = proof_only([]),
 }
   claim every row in @rows {
-    row.is_task() and @by_key.has(unicode.name_key(row.transmitter))
+    row.has_trigger() and @by_key.has(unicode.name_key(row.transmitter))
   }
   claim every key, transmitter in @by_key {
     key_of(transmitter.name) == key.bytes and is_made_of(transmitter, rows_of(@rows, key.bytes))

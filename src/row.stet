@@ -51,7 +51,7 @@ pub spec fn Row.describes_condition(self, condition: Condition) -> Bool {
     and condition.has_interval == (@interval != "")
 }
 
-pub spec fn Row.is_task(self) -> Bool { @interval != "" or @condition != "" }
+pub spec fn Row.has_trigger(self) -> Bool { @interval != "" or @condition != "" }
 
 pub fn Row.to_condition(self) -> Condition {
   Condition { task: @task, trigger: @condition, has_interval: @has_interval() }

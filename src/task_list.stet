@@ -4,6 +4,7 @@ import time { Date }
 import unicode
 import ./fleet { Fleet }
 import ./row { BadRow, Row }
+import ./sheet { Line, Sheet }
 import ./task { Transmitter }
 
 pub data Problem { line: Size, message: Text }
@@ -13,40 +14,72 @@ pub data Refused { problems: List<Problem> }
 
 type Column = transmitter | task | interval | last_done | minutes | condition
 
-// Returns the transmitters, and the tasks of each, in the order that they first appear.
-pub fn parse(text: Str, start: Date) -> List<Transmitter> {
-  var found = Fleet.new()
-  problems = each_row(text, row => found.add(row, start))
-  if not problems.is_empty() { fail Refused { problems } }
-  found.transmitters()
+// Every row of the text is accounted for, and nothing else is.
+pub spec fn is_read_from(transmitters: [Transmitter], text: Str) -> Bool {
+  any found: Sheet {
+    found.is_all_of(text) and fleet.accounts_for(transmitters, found.rows())
+  }
 }
 
-// Goes on past a bad row, so that they can all be corrected at once, but stops at broken CSV.
-fn each_row(text: Str, handle: fn(Row) fails BadRow) -> List<Problem> {
-  var problems = List<Problem>()
-  {
-    var reader = csv.named_reader(text, csv.guess_separator(text))
-    reader.rename_columns(name => name.trim().lower_ascii().replace(" ", "_"))
-    missing = Column.all.filter(column => not reader.names.has(column.name))
-    if not missing.is_empty() {
-      names = missing.map(column => column.name).join(", ")
-      return [Problem { line: reader.line, message: "the header lacks {names}" }]
-    }
+// Returns the transmitters, and the tasks of each, in the order that they first appear. It goes on
+// past a bad row, so that they can all be corrected at once, but stops at broken CSV.
+pub fn parse(text: Str, start: Date) -> List<Transmitter> {
+  claim if succeeds { is_read_from(result, text) }
 
+  separator = csv.guess_separator(text)
+  var found = Fleet.new(), problems = List<Problem>()
+  spec whole = csv.table_of(csv.without_bom(text, true), separator)
+  spec var so_far = Sheet { header: Line { cells: [] }, lines: [] }
+  {
+    var reader = csv.named_reader(text, separator)
+    proof csv.table_splits_at_first_record(reader.names, csv.without_bom(text, true), separator)
+    spec so_far = Sheet { header: Line { cells: reader.names }, lines: [] }
+    name_columns(edit reader)
     while reader.next() {
+      invariant not reader.is_exact() and reader.separator_byte() == separator
+      invariant reader.names == so_far.header.column_names()
+      invariant whole == so_far.table() + csv.table_of(reader.remaining(), separator)
+      invariant so_far.lines.size + reader.remaining().size <= text.size
+      invariant if problems.is_empty() { found.rows == so_far.rows() }
+
+      spec so_far = Sheet { ..so_far, lines: so_far.lines + [Line { cells: reader.row }] }
       if reader.row.all(value => value.is_blank()) { continue }
-      handle(current_row(reader)) catch bad {
+      found.add(current_row(reader, proof_only(so_far.header)), start) catch bad {
         problems.push(Problem { line: reader.line, message: bad.message })
       }
     }
-  } catch e {
+  } catch csv.ParseError(e) {
     problems.push(Problem { line: e.line, message: "{e.kind.message()}" })
   }
 
-  problems
+  if not problems.is_empty() { fail Refused { problems } }
+  prove so_far.is_all_of(text)
+  prove found.rows == so_far.rows()
+  found.transmitters()
 }
 
-fn current_row(reader: csv.Reader) -> Row {
+// Refuses the list if a column is missing, since every row would then be wrong.
+fn name_columns(edit reader: csv.Reader) {
+  claim if succeeds {
+    reader.names == Line { cells: old reader.names }.column_names() and reader.names.size > 0
+  }
+
+  claim reader.remaining() == (old reader).remaining()
+    and reader.is_exact() == (old reader).is_exact()
+    and reader.separator_byte() == (old reader).separator_byte()
+
+  reader.rename_columns(name => name.trim().lower_ascii().replace(" ", "_"))
+  missing = Column.all.filter(column => not reader.names.has(column.name))
+  if not missing.is_empty() {
+    names = missing.map(column => column.name).join(", ")
+    fail Refused { problems: [Problem { line: reader.line, message: "the header lacks {names}" }] }
+  }
+}
+
+fn current_row(reader: csv.Reader, header: ProofOnly<Line>) -> Row {
+  proved require reader.names == header.column_names()
+  claim result == Line { cells: reader.row }.row_under(header)
+
   Row {
     transmitter: cell(reader, :transmitter),
     task: cell(reader, :task),

@@ -38,6 +38,16 @@ test "a spreadsheet's export is read" {
   expect parse(text, date("2027-02-01")) == [Transmitter { name: "N", tasks: [task] }]
 }
 
+test "each separator is recognized" {
+  text = "{header}N,Fan,7d,2027-01-01,5,noisy\n"
+  expect parse(text.replace(",", each(";", "\t", "|")), date("2027-02-01"))
+    == parse(text, date("2027-02-01"))
+}
+
+test "a second column of one name isn't ignored" {
+  expect refusal("Last done,{header}") == "1: {csv.ErrorKind.duplicate_column.message()}"
+}
+
 table example_of(bad: BadRow) -> Str {
   :no_transmitter   => " ,Pump,7d,,5,"
   :no_task          => "N,,7d,,5,"

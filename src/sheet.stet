@@ -1,0 +1,46 @@
+// What the claims take a task list to say. It starts from the csv library's definition of a table,
+// and shares no code with task_list.stet, which is proved to agree with it.
+import csv
+import unicode
+import ./row { Row }
+
+pub data Line { cells: List<Text> }
+pub data Sheet { header: Line, lines: List<Line> }
+
+// The sheet has every cell of the text, and no others.
+pub spec fn Sheet.is_all_of(self, text: Str) -> Bool {
+  csv.table_of(csv.without_bom(text, true), csv.guess_separator(text)) == @table()
+}
+
+pub spec fn Sheet.table(self) -> [[[u8]]] { [@header.bytes()] + @lines.map(line => line.bytes()) }
+
+pub spec fn Line.bytes(self) -> [[u8]] { @cells.map(cell => cell.bytes) }
+
+// Only a line that's wholly blank is left out.
+pub spec fn Sheet.rows(self) -> [Row] {
+  @lines.filter(line => not line.is_blank()).map(line => line.row_under(@header))
+}
+
+pub spec fn Line.is_blank(self) -> Bool {
+  every cell in @cells { cell.is_blank() }
+}
+
+pub spec fn Line.row_under(self, header: Line) -> Row {
+  Row {
+    transmitter: @cell_under(header, "transmitter"),
+    task: @cell_under(header, "task"),
+    interval: @cell_under(header, "interval"),
+    last_done: @cell_under(header, "last_done"),
+    minutes: @cell_under(header, "minutes"),
+    condition: @cell_under(header, "condition"),
+  }
+}
+
+pub spec fn Line.cell_under(self, header: Line, name: Str) -> Text {
+  at = header.column_names().find_where(each => each == name) else return ""
+  if at < @cells.size { unicode.trim(@cells[at]) } else { "" }
+}
+
+pub spec fn Line.column_names(self) -> [Text] {
+  @cells.map(heading => heading.trim().lower_ascii().replace(" ", "_"))
+}
