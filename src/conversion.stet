@@ -8,14 +8,20 @@ import ./task { Condition, Task, Transmitter }
 // There's no plan if none of the transmitter's tasks has an interval.
 pub data Conversion { name: Text, plan: Plan?, conditions: List<Condition> }
 
+// No task is lost, and the plan keeps its promises.
+pub spec fn Conversion.is_right_for(self, transmitter: Transmitter, terms: Terms) -> Bool {
+  opaque
+  @name == transmitter.name
+    and @conditions == transmitter.conditions
+    and if @plan is some(made) {
+      promises.are_all_kept(made, transmitter.tasks, terms)
+    } else {
+      transmitter.tasks.is_empty()
+    }
+}
+
 pub fn convert(transmitter: Transmitter, terms: Terms) -> Conversion {
-  // No task is lost.
-  claim result.conditions == transmitter.conditions
-  claim if result.plan is some(made) {
-    promises.places_every_task(made, transmitter.tasks)
-  } else {
-    transmitter.tasks.is_empty()
-  }
+  claim result.is_right_for(transmitter, terms)
 
   Conversion {
     name: transmitter.name,

@@ -2,11 +2,12 @@
 import cli
 import io
 import time { Date }
-import ./conversion
+import ./conversion { Conversion }
 import ./levels { LevelLimit }
 import ./plan { Terms, VisitMinutes }
 import ./plan_file
 import ./report
+import ./task { Transmitter }
 import ./task_list
 
 // Converts individually timed maintenance tasks into nested service levels.
@@ -28,9 +29,49 @@ type Failure =
   | out_is_input
   | write_failed(io.Error)
 
+// So the claims on `run` cover all that happens to a file.
+claim never uses files except [run]
+
+spec fn are_as_asked(terms: Terms, options: Options) -> Bool {
+  terms.start == options.start
+    and terms.max_levels == options.levels
+    and terms.has_months == not options.days_only
+    and terms.visit_minutes == options.visit_minutes
+}
+
+// There's a conversion for each transmitter in the text, which keeps every promise.
+spec fn are_right_for(conversions: [Conversion], text: Str, terms: Terms) -> Bool {
+  any transmitters: List<Transmitter> {
+    task_list.is_read_from(transmitters, text)
+      and conversions.size == transmitters.size
+      and every i, converted in conversions { converted.is_right_for(transmitters[i], terms) }
+  }
+}
+
 fn run(options: Options) {
+  claim never uses files except [files.read, save_plans]
+
   // A list that's refused never replaces an earlier plan.
   claim before io.save(_, _, _) { task_list.parse returned _ }
+
+  // The plan file and the report are both made from the list and the options that were given.
+  claim before save_plans(conversions, _, _) {
+    any io.read_text(_, _) returned text {
+      any terms: Terms {
+        are_as_asked(terms, options) and are_right_for(conversions, text, terms)
+      }
+    }
+  }
+
+  claim before report.text(conversions, terms) {
+    are_as_asked(terms, options)
+      and any io.read_text(_, _) returned text { are_right_for(conversions, text, terms) }
+  }
+
+  claim if succeeds and options.out is not none { io.save returned _ }
+  claim if succeeds {
+    any report.text(_, _) returned shown { io.printed() == shown.bytes }
+  }
 
   text = io.read_text(options.tasks.path()) catch e { fail Failure.read_failed(e) }
   transmitters = task_list.parse(text, options.start) catch e { fail Failure.refused(e) }
@@ -48,7 +89,14 @@ fn run(options: Options) {
   }
 }
 
-fn save_plans(conversions: [conversion.Conversion], out: Path, input: Path) {
+fn save_plans(conversions: [Conversion], out: Path, input: Path) {
+  claim never uses files except [files.read, io.save]
+  claim before io.save(path, contents, _) {
+    path == out and plan_file.holds_the_plans(contents, conversions)
+  }
+
+  claim before io.save(_, _, _) { io.is_same_file(out, input) returned false }
+
   {
     if io.is_same_file(out, input) { fail Failure.out_is_input }
     io.save(out, plan_file.text(conversions))

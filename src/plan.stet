@@ -37,6 +37,7 @@ pub fn make(tasks: [Task], terms: Terms) -> Plan {
   claim promises.has_nested_levels(result, terms.max_levels)
   claim promises.starts_within_the_cycle(result)
   claim promises.dates_follow_the_cycle(result, terms.start)
+  claim terms.has_months or promises.counts_only_days(result)
   claim promises.keeps_months_to_the_28th(result)
   claim promises.never_leaves_a_task_waiting(result) by { every_task_comes_round_in_time(result) }
 

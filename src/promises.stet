@@ -1,8 +1,23 @@
 // What every plan promises, in the terms of the spec. `plan.make` claims each of these.
 import time { Date }
 import ./calendar
-import ./plan { Placement, Plan, Service }
+import ./plan { Placement, Plan, Service, Terms }
 import ./task { Task }
+
+// This is what a plan carries with it, as far as the plan file.
+pub spec fn are_all_kept(plan: Plan, tasks: [Task], terms: Terms) -> Bool {
+  opaque
+  places_every_task(plan, tasks)
+    and lengthens_no_interval(plan)
+    and meets_due_dates(plan, terms.start)
+    and does_overdue_tasks_first(plan, terms.start)
+    and has_nested_levels(plan, terms.max_levels)
+    and starts_within_the_cycle(plan)
+    and dates_follow_the_cycle(plan, terms.start)
+    and (terms.has_months or counts_only_days(plan))
+    and keeps_months_to_the_28th(plan)
+    and never_leaves_a_task_waiting(plan)
+}
 
 pub spec fn places_every_task(plan: Plan, tasks: [Task]) -> Bool {
   plan.placements.size == tasks.size and every i, placed in plan.placements {
@@ -60,6 +75,10 @@ pub spec fn dates_follow_the_cycle(plan: Plan, start: Date) -> Bool {
       and is_part_of_visit(service, smallest, service.first_visit)
       and date_of_visit(smallest, service.first_visit) == service.first_date
   }
+}
+
+pub spec fn counts_only_days(plan: Plan) -> Bool {
+  every service in plan.services { service.interval.unit is :days }
 }
 
 // Every month has these days, so no visit slides to the end of a short month and back.
