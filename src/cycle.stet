@@ -41,6 +41,13 @@ pub proof fn larger_services_include_smaller(
   nests_all_the_way(levels, smaller, larger)
 }
 
+pub proof fn ends_with_every_level(levels: Levels, level: Size) {
+  require level < levels.intervals.size
+  claim visits_until(levels, level, length(levels)) == 0
+
+  larger_services_include_smaller(levels, level, levels.intervals.size - 1, length(levels))
+}
+
 proof fn nests_all_the_way(levels: Levels, smaller: Size, larger: Size) {
   require smaller <= larger < levels.intervals.size
   claim levels.intervals[larger] % levels.intervals[smaller] == 0

@@ -23,11 +23,20 @@ pub fn delay(levels: Levels, unit: Unit, level: Size, visit: Size) -> Int {
 pub fn choose(levels: Levels, unit: Unit, needs: [Need], start: Slot) -> Entry {
   require needs.size == levels.intervals.size
   require every need in needs { need.deadline >= start }
+  require slots.is_in_calendar(start, unit),
+    every need in needs { slots.is_in_calendar(need.deadline, unit) }
+  claim never panics
   claim 1 <= result.visit <= cycle.length(levels)
   claim result.slot >= start and is_in_time(levels, unit, needs, result.visit, result.slot)
 
+  prove every level in 0..needs.size { delay(levels, unit, level, cycle.length(levels)) == 0 } by {
+    cycle.ends_with_every_level(levels, level)
+  }
+
   var best: (Entry, F64)? = none
-  for visit in 1..=cycle.length(levels) {
+  for visit in 1..cycle.length(levels) + 1 {
+    invariant visit <= cycle.length(levels) or best is not none
+
     slot = latest_slot(levels, unit, needs, visit)
     if slot < start { continue }
     entry = Entry { visit, slot }
@@ -49,9 +58,17 @@ pub spec fn is_in_time(levels: Levels, unit: Unit, needs: [Need], visit: Size, s
 fn latest_slot(levels: Levels, unit: Unit, needs: [Need], visit: Size) -> Int {
   require needs.size == levels.intervals.size
   claim is_in_time(levels, unit, needs, visit, result)
+  claim any level in 0..needs.size {
+    result + delay(levels, unit, level, visit) == needs[level].deadline
+  }
 
   var slot: Int = needs[0].deadline
+  prove delay(levels, unit, 0, visit) == 0
   for level, need in needs {
+    invariant any tightest in 0..needs.size {
+      slot + delay(levels, unit, tightest, visit) == needs[tightest].deadline
+    }
+
     slot = min(slot, need.deadline - delay(levels, unit, level, visit))
   }
 
@@ -61,6 +78,11 @@ fn latest_slot(levels: Levels, unit: Unit, needs: [Need], visit: Size) -> Int {
 // Work that's done early by a part of its interval costs that part of its labor again. The result
 // is only for comparing entries, since its scale depends on the unit.
 fn early_labor(levels: Levels, unit: Unit, needs: [Need], entry: Entry) -> F64 {
+  proved require is_in_time(levels, unit, needs, entry.visit, entry.slot)
+  proved require slots.is_in_calendar(entry.slot, unit)
+    and every need in needs { slots.is_in_calendar(need.deadline, unit) }
+  claim never panics
+
   var labor = 0.0
   for level, need in needs {
     first = slots.date_of(entry.slot + delay(levels, unit, level, entry.visit), unit)

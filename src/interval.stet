@@ -3,8 +3,8 @@ import time { Date }
 import ./calendar
 
 // The calendar runs from the year 0 to 9999, so nothing can recur less often than this.
-const max_days = 3_652_424
-const max_months = 119_999
+pub const max_days = 3_652_424
+pub const max_months = 119_999
 
 pub const days_per_year = 365.2425
 

@@ -1,5 +1,7 @@
 // Chooses the intervals of one transmitter's levels. Every count here is in the same unit.
-import ./interval { Count }
+part proofs/levels
+
+import ./interval { Count, max_days }
 
 pub type Minutes = Int where it >= 1
 pub type LevelLimit = Int where it >= 1
@@ -24,12 +26,24 @@ pub fn Levels.level_for(self, interval: Count) -> Size {
   @intervals.find_last_where(own => own <= interval) else panic("level 0 is often enough")
 }
 
+pub spec fn Levels.is_level_for(self, level: Int, interval: Int) -> Bool {
+  0 <= level < @intervals.size
+    and @intervals[level] <= interval
+    and (level == @intervals.size - 1 or interval < @intervals[level + 1])
+}
+
 // Returns the levels that take the least labor in the long run. Of equally good ones, it returns
 // those with the fewest visits.
 pub fn choose(work: [Work], max_levels: LevelLimit) -> Levels {
   require work.size >= 1
+  claim never panics
   claim result.intervals.size <= max_levels
   claim every item in work { result.intervals[0] <= item.interval }
+
+  // No level is empty.
+  claim every level in 0..result.intervals.size {
+    any item in work { result.is_level_for(level, item.interval) }
+  }
 
   shortest = work.min_by(item => item.interval) else panic("there is some work")
   search = Search.run(work, max_levels)
@@ -41,6 +55,11 @@ pub fn choose(work: [Work], max_levels: LevelLimit) -> Levels {
 
   var intervals: List<Count> = [base]
   for factors in reverse search.factors {
+    invariant intervals.size >= 1 and intervals[intervals.size - 1] < search.costs.size
+    invariant every i in 1..intervals.size {
+      has_work_between(work, intervals[i - 1], intervals[i])
+    }
+
     top = intervals[intervals.size - 1]
     factor = factors[top] else break
     intervals.push(top * factor)
@@ -65,13 +84,23 @@ type Search {
 }
 
 fn Search.run(work: [Work], max_levels: LevelLimit) -> Search {
+  require work.size >= 1
+  claim never panics
   claim result.factors.size < max_levels
+  claim is_longest(work, result.costs.size - 1)
+  claim every factors in result.factors {
+    are_sound(factors, work) and factors.size == result.costs.size
+  }
 
   totals = totals_by_interval(work)
   var costs = List.filled_by(totals.size, interval => totals[interval].minutes / F64(interval))
   var rounds = List<List<Factor?>>()
   while rounds.size + 1 < max_levels {
+    invariant costs.size == totals.size
+    invariant every earlier in rounds { are_sound(earlier, work) and earlier.size == totals.size }
+
     factors = allow_another_level(edit costs, totals) else break
+    prove are_sound(factors, work) by { sound_factors(factors, totals, work) }
     rounds.push(factors)
   }
 
@@ -80,14 +109,23 @@ fn Search.run(work: [Work], max_levels: LevelLimit) -> Search {
 
 // Lowers the costs, and returns the factors that achieve them, or none if nothing got cheaper.
 fn allow_another_level(edit costs: List<F64>, totals: [Total]) -> List<Factor?>? {
+  require 1 <= totals.size <= max_days + 1 and costs.size == totals.size
+  claim never panics
+  claim costs.size == totals.size
+  claim if result is some(found) { leave_no_level_empty(found, totals) }
+
   longest = totals.size - 1
   var factors = List<Factor?>.filled(totals.size, none), has_improved = false
 
   // This goes upward, so that the costs of the multiples are still those of the round before.
   for interval in 1..=longest / 2 {
+    invariant costs.size == totals.size and leave_no_level_empty(factors, totals)
+
     here = totals[interval]
     var best = here.minutes / F64(interval)
     for factor in 2..=longest / interval {
+      invariant leave_no_level_empty(factors, totals)
+
       above = totals[interval * factor]
       if above.count == here.count { continue }  // This level would have no task of its own.
       cost = (here.minutes - above.minutes) / F64(interval) + costs[interval * factor]
@@ -108,14 +146,36 @@ data Total { count: Int = 0, minutes: F64 = 0.0 }
 
 // For each interval up to the longest, adds up the work that can wait that long.
 fn totals_by_interval(work: [Work]) -> List<Total> {
+  require work.size >= 1
+  claim never panics
+  claim is_longest(work, result.size - 1)
+  claim every interval, total in result {
+    total.count == work.count(item => item.interval >= interval)
+  }
+
   longest = work.max_by(item => item.interval) else panic("there is some work")
   var totals = List.filled(longest.interval + 1, Total {})
-  for item in work {
+  for at, item in work {
+    invariant totals.size == longest.interval + 1
+    invariant every i, total in totals {
+      total.count == work[..at].count(each => each.interval == i)
+    }
+
     totals[item.interval].count += 1
     totals[item.interval].minutes += F64(item.minutes)
   }
 
   for interval in reverse 0..longest.interval {
+    invariant totals.size == longest.interval + 1
+    invariant every i, total in totals {
+      total.count
+        == if i < interval {
+          work.count(item => item.interval == i)
+        } else {
+          work.count(item => item.interval >= i)
+        }
+    }
+
     totals[interval].count += totals[interval + 1].count
     totals[interval].minutes += totals[interval + 1].minutes
   }

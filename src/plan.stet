@@ -30,6 +30,10 @@ pub data Terms {
 
 pub fn make(tasks: [Task], terms: Terms) -> Plan {
   require tasks.size >= 1
+
+  // There is a plan for any tasks, so the promises below are never kept by giving up.
+  claim never panics
+  claim terminates
   claim promises.places_every_task(result, tasks)
   claim promises.lengthens_no_interval(result)
   claim promises.meets_due_dates(result, terms.start)
@@ -49,7 +53,17 @@ pub fn make(tasks: [Task], terms: Terms) -> Plan {
   }
 
   nested = levels.choose(work_of(tasks, unit, terms.visit_minutes), terms.max_levels)
+  prove every task in tasks { nested.intervals[0] <= task.interval.limit_in(unit) }
   placements = tasks.map(task => place(task, nested, unit))
+  prove every level in 0..nested.intervals.size {
+    any task in tasks { nested.is_level_for(level, task.interval.limit_in(unit)) }
+  }
+
+  prove every level in 0..nested.intervals.size {
+    any placed in placements { placed.level == level }
+  }
+
+  prove every count in nested.intervals { unit is :days or count <= interval.max_months }
   carried = needs(placements, nested.intervals.size, unit, start)
   first = entry.choose(nested, unit, carried, slots.on_or_after(start, unit))
   services = List.filled_by(nested.intervals.size, level => service_at(nested, unit, level, first))
@@ -82,6 +96,14 @@ fn suits_months(task: Task, start: Date) -> Bool {
 
 // Making the visit is one more piece of work in the smallest service.
 fn work_of(tasks: [Task], unit: Unit, visit_minutes: VisitMinutes) -> List<Work> {
+  require tasks.size >= 1, every task in tasks { unit is :days or task.interval.unit is :months }
+  claim never panics
+  claim result.size >= tasks.size
+    and every i, task in tasks { result[i].interval == task.interval.limit_in(unit) }
+  claim every item in result {
+    any task in tasks { item.interval == task.interval.limit_in(unit) }
+  }
+
   work = tasks.map(task => Work { interval: task.interval.limit_in(unit), minutes: task.minutes })
   if visit_minutes == 0 { return work }
   shortest = work.min_by(item => item.interval) else panic("there is a task")
@@ -89,6 +111,10 @@ fn work_of(tasks: [Task], unit: Unit, visit_minutes: VisitMinutes) -> List<Work>
 }
 
 fn place(task: Task, nested: Levels, unit: Unit) -> Placement {
+  claim every level in 0..nested.intervals.size {
+    if nested.is_level_for(level, task.interval.limit_in(unit)) { result.level == level }
+  }
+
   claim result.task == task and result.level < nested.intervals.size
   claim Interval { count: nested.intervals[result.level], unit }.is_no_longer_than(task.interval)
 
@@ -136,6 +162,13 @@ fn service_at(nested: Levels, unit: Unit, level: Size, first: Entry) -> Service 
 
 // A level has to come round by the earliest deadline of its own tasks.
 fn needs(placements: [Placement], level_count: Size, unit: Unit, start: Date) -> List<Need> {
+  require every placed in placements { placed.level < level_count }
+  claim every need in result {
+    need.deadline == slots.last or any placed in placements {
+      need.deadline == slots.on_or_before(placed.task.deadline(start), unit)
+    }
+  }
+
   claim result.size == level_count
   claim every placed in placements {
     placed.level < level_count

@@ -42,6 +42,13 @@ pub fn date_of(slot: Slot, unit: Unit) -> Date {
   }
 }
 
+pub fn is_in_calendar(slot: Int, unit: Unit) -> Bool {
+  match unit {
+    :days => -719_528 <= slot <= 2_932_896
+    :months => 0 <= slot < last
+  }
+}
+
 pub spec fn is_date_of(date: Date, slot: Int, unit: Unit) -> Bool {
   on_or_before(date, unit) == slot and on_or_after(date, unit) == slot
 }

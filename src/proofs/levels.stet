@@ -1,0 +1,37 @@
+part of levels
+
+spec fn is_longest(work: [Work], interval: Int) -> Bool {
+  (any item in work { item.interval == interval })
+    and every item in work { item.interval <= interval }
+}
+
+spec fn has_work_between(work: [Work], from: Int, to: Int) -> Bool {
+  any item in work { from <= item.interval < to }
+}
+
+// The counts differ if some work falls between an interval and its multiple.
+spec fn leave_no_level_empty(factors: [Factor?], totals: [Total]) -> Bool {
+  factors.size == totals.size and every interval, entry in factors {
+    if entry is some(factor) {
+      interval * factor < totals.size and totals[interval * factor].count != totals[interval].count
+    }
+  }
+}
+
+// Each factor leads to an interval that the search has, and leaves some work for the level below.
+spec fn are_sound(factors: [Factor?], work: [Work]) -> Bool {
+  every interval, entry in factors {
+    if entry is some(factor) {
+      interval * factor < factors.size and has_work_between(work, interval, interval * factor)
+    }
+  }
+}
+
+proof fn sound_factors(factors: [Factor?], totals: [Total], work: [Work]) {
+  require leave_no_level_empty(factors, totals)
+  require every interval, total in totals {
+    total.count == work.count(item => item.interval >= interval)
+  }
+
+  claim are_sound(factors, work)
+}
