@@ -21,6 +21,8 @@ pub spec fn Conversion.is_right_for(self, transmitter: Transmitter, terms: Terms
 }
 
 pub fn convert(transmitter: Transmitter, terms: Terms) -> Conversion {
+  claim never panics
+  claim terminates
   claim result.is_right_for(transmitter, terms)
 
   Conversion {
