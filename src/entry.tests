@@ -23,3 +23,10 @@ test "the level with the most labor is the one that's spared" {
   expect entry_for([20, 90, 335], [1.0, 1.0, 500.0]) == Entry { visit: 1, slot: 5 }
   expect entry_for([20, 90, 335], [500.0, 1.0, 1.0]) == Entry { visit: 4, slot: 20 }
 }
+
+test "a tie goes to the lowest visit number" {
+  // Visit 1 on day 20 makes level 0 early by 2/3 of its interval, and visit 2 on day 40 makes
+  // level 1 early by 1/6 of its own. Either costs 2 minutes.
+  needs = [Need { deadline: 40, minutes: 3.0 }, Need { deadline: 50, minutes: 12.0 }]
+  expect choose(levels_of([30, 60]), :days, needs, 0) == Entry { visit: 1, slot: 20 }
+}

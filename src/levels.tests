@@ -13,6 +13,11 @@ test "a quick task is shortened to spare a slow one" {
   expect chosen([(30, 600), (50, 5)], 2) == [30]
 }
 
+test "quick tasks of one interval add up" {
+  expect chosen([(30, 100), (50, 20)], 2) == [30]
+  expect chosen([(30, 100), (50, 20), (50, 20), (50, 20)], 2) == [25, 50]
+}
+
 test "a tie goes to the levels with fewer visits" {
   // With levels of 1 and 3, this would also take two minutes a day.
   expect chosen([(2, 1), (3, 3)], 2) == [2]

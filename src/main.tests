@@ -76,6 +76,14 @@ test "fewer levels cost more labor" with scenarios {
   })
 }
 
+test "there are four levels unless the user says otherwise" with scenarios {
+  rows = "N,A,1d,,5,\nN,B,2d,,5,\nN,C,4d,,5,\nN,D,8d,,5,\nN,E,16d,,5,\n"
+  with_tool(() => {
+    expect run_on(rows).stdout.contains(" 1-4 ")
+    expect run_on(rows, "--levels 5").stdout.contains(" 1-5 ")
+  })
+}
+
 test "travel counts against more frequent visits, and is in the extra labor" with scenarios {
   rows = "N,Fan,30d,,6,\nN,Mast,50d,,600,\n"
   with_tool(() => {
@@ -136,4 +144,5 @@ test "a damaged list is planned or refused, and never panics" (position: u16, ne
   terms = Terms { start, max_levels: 4 }
   conversions = transmitters.map(each => conversion.convert(each, terms))
   expect report.text(conversions, terms).contains("Total for")
+  expect plan_file.text(conversions).starts_with("transmitter,")
 }

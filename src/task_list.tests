@@ -98,6 +98,11 @@ test "no row is lost or given to another transmitter" (samples: List<(Site, Kind
   }
 }
 
+test "a task's name is repeated however its letters are typed" {
+  expect refusal("{header}N,Lüfter,7d,,5,\nN,{each("LÜFTER", "Lu\u{308}fter")},7d,,5,\n")
+    == "3: {BadRow.repeated.message}"
+}
+
 test "a refused row's name still counts against a later one" {
   expect refusal("{header}N,Fan,soon,,5,\nN,Fan,7d,,5,\n")
     == "2: {BadRow.interval.message}; 3: {BadRow.repeated.message}"
