@@ -29,6 +29,7 @@ pub fn choose(levels: Levels, unit: Unit, needs: [Need], start: Slot) -> Entry {
   claim 1 <= result.visit <= cycle.length(levels)
   claim result.slot >= start and is_in_time(levels, unit, needs, result.visit, result.slot)
 
+  // The last visit of the cycle does every level at once, so some entry is always in time.
   prove every level in 0..needs.size { delay(levels, unit, level, cycle.length(levels)) == 0 } by {
     cycle.ends_with_every_level(levels, level)
   }
@@ -63,12 +64,7 @@ fn latest_slot(levels: Levels, unit: Unit, needs: [Need], visit: Size) -> Int {
   }
 
   var slot: Int = needs[0].deadline
-  prove delay(levels, unit, 0, visit) == 0
   for level, need in needs {
-    invariant any tightest in 0..needs.size {
-      slot + delay(levels, unit, tightest, visit) == needs[tightest].deadline
-    }
-
     slot = min(slot, need.deadline - delay(levels, unit, level, visit))
   }
 

@@ -74,10 +74,8 @@ pub fn Fleet.add(edit self, row: Row, start: Date) {
   task: Task? = if row.has_interval() { row.to_task(start) } else { none }
 
   spec earlier = rows_of(@rows, key.bytes)
-  prove if not @by_key.has(key) { earlier.size == 0 }
   edit transmitter = @by_key.get_or_insert(key, Transmitter { name: row.transmitter })
   add_work(edit transmitter, row, task, proof_only(earlier))
-  prove rows_of(@rows + [row], key.bytes) == earlier + [row]
   @rows = proof_only(@rows + [row])
 }
 

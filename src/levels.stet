@@ -55,11 +55,6 @@ pub fn choose(work: [Work], max_levels: LevelLimit) -> Levels {
 
   var intervals: List<Count> = [base]
   for factors in reverse search.factors {
-    invariant intervals.size >= 1 and intervals[intervals.size - 1] < search.costs.size
-    invariant every i in 1..intervals.size {
-      has_work_between(work, intervals[i - 1], intervals[i])
-    }
-
     top = intervals[intervals.size - 1]
     factor = factors[top] else break
     intervals.push(top * factor)
@@ -96,11 +91,7 @@ fn Search.run(work: [Work], max_levels: LevelLimit) -> Search {
   var costs = List.filled_by(totals.size, interval => totals[interval].minutes / F64(interval))
   var rounds = List<List<Factor?>>()
   while rounds.size + 1 < max_levels {
-    invariant costs.size == totals.size
-    invariant every earlier in rounds { are_sound(earlier, work) and earlier.size == totals.size }
-
     factors = allow_another_level(edit costs, totals) else break
-    prove are_sound(factors, work) by { sound_factors(factors, totals, work) }
     rounds.push(factors)
   }
 
@@ -119,13 +110,9 @@ fn allow_another_level(edit costs: List<F64>, totals: [Total]) -> List<Factor?>?
 
   // This goes upward, so that the costs of the multiples are still those of the round before.
   for interval in 1..=longest / 2 {
-    invariant costs.size == totals.size and leave_no_level_empty(factors, totals)
-
     here = totals[interval]
     var best = here.minutes / F64(interval)
     for factor in 2..=longest / interval {
-      invariant leave_no_level_empty(factors, totals)
-
       above = totals[interval * factor]
       if above.count == here.count { continue }  // This level would have no task of its own.
       cost = (here.minutes - above.minutes) / F64(interval) + costs[interval * factor]

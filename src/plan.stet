@@ -55,6 +55,8 @@ pub fn make(tasks: [Task], terms: Terms) -> Plan {
   nested = levels.choose(work_of(tasks, unit, terms.visit_minutes), terms.max_levels)
   prove every task in tasks { nested.intervals[0] <= task.interval.limit_in(unit) }
   placements = tasks.map(task => place(task, nested, unit))
+
+  // Every level has a task, so it has a deadline, and its first date is in the calendar.
   prove every level in 0..nested.intervals.size {
     any task in tasks { nested.is_level_for(level, task.interval.limit_in(unit)) }
   }

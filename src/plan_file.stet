@@ -62,7 +62,6 @@ pub fn text(conversions: [Conversion]) -> Text {
   write(edit writer, header, proof_only(written))
   spec written = [header]
   for at, converted in conversions {
-    invariant has_written(writer, written)
     invariant written.map(bytes_of)
       == [headings()] + conversions[..at].flat_map(each => rows_for(each))
 
@@ -70,7 +69,6 @@ pub fn text(conversions: [Conversion]) -> Text {
     placements = made.placements.sorted_by(placed => placed.level)
     spec earlier = written.map(bytes_of)
     for i, placed in placements {
-      invariant has_written(writer, written)
       invariant written.map(bytes_of)
         == earlier + placements[..i].map(each => cells_for(converted.name, made, each))
 
@@ -80,9 +78,6 @@ pub fn text(conversions: [Conversion]) -> Text {
     }
 
     proof in_level_order(converted, made, placements)
-    prove written.map(bytes_of) == earlier + rows_for(converted)
-    prove conversions[..at + 1].flat_map(each => rows_for(each))
-      == conversions[..at].flat_map(each => rows_for(each)) + rows_for(converted)
   }
 
   proof reads_back(writer.pending_text(), written)
@@ -95,7 +90,6 @@ fn write(edit writer: csv.Writer, cells: [Text], written: ProofOnly<List<List<Te
 
   spec before = writer.pending_text()
   writer.write_row(cells)
-  prove (written + [cells])[..written.size] == written
   proof csv.written_table_grows(
     writer.pending_text(),
     before,

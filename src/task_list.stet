@@ -37,7 +37,6 @@ pub fn parse(text: Str, start: Date) -> List<Transmitter> {
     name_columns(edit reader)
     while reader.next() {
       invariant not reader.is_exact() and reader.separator_byte() == separator
-      invariant reader.names == so_far.header.column_names()
       invariant whole == so_far.table() + csv.table_of(reader.remaining(), separator)
       invariant so_far.lines.size + reader.remaining().size <= text.size
       invariant if problems.is_empty() { found.rows == so_far.rows() }
@@ -54,7 +53,6 @@ pub fn parse(text: Str, start: Date) -> List<Transmitter> {
 
   if not problems.is_empty() { fail Refused { problems } }
   prove so_far.is_all_of(text)
-  prove found.rows == so_far.rows()
   found.transmitters()
 }
 

@@ -26,12 +26,3 @@ spec fn are_sound(factors: [Factor?], work: [Work]) -> Bool {
     }
   }
 }
-
-proof fn sound_factors(factors: [Factor?], totals: [Total], work: [Work]) {
-  require leave_no_level_empty(factors, totals)
-  require every interval, total in totals {
-    total.count == work.count(item => item.interval >= interval)
-  }
-
-  claim are_sound(factors, work)
-}
