@@ -55,6 +55,11 @@ fn run(options: Options) {
   claim before io.save(_, _, _) { task_list.parse returned _ }
 
   // The plan file and the report are both made from the list and the options that were given.
+  claim before io.read_text(path, _) { path == options.tasks.path() }
+  claim before save_plans(_, out, input) {
+    options.out is some(named) and out == named.path() and input == options.tasks.path()
+  }
+
   claim before save_plans(conversions, _, _) {
     any io.read_text(_, _) returned text {
       any terms: Terms {
