@@ -8,12 +8,13 @@
 - **What if a task has no last completion date?** Nobody can say that it isn't overdue, so it goes into the first visit.
 
 ## Rules that must always hold
-1. No task's interval gets longer.
-2. No task's first new visit is later than its old due date, unless that date has already passed.
+1. No task's interval gets longer, between any two of its visits. So a plan in months keeps to the 1st to the 28th.
+2. No task's first new visit is later than its old due date, unless that date has already passed. The old due date is its last completion date plus its interval.
 3. Overdue tasks go into the very first visit, which is then on the start date.
 4. Each level's interval is an exact whole multiple of the level below, and there are no more levels than the new system allows.
 5. Every date in a plan is one that the cycle really reaches from its starting point, and none is before the start date.
-6. No task is lost: each one is in a plan, or is reported as one that can't be expressed.
+6. No task is lost: each one is in its own transmitter's plan, or is reported as one that can't be expressed.
+7. The plan file has each planned task once, with its own level, interval and starting point.
 
 ## Other rules
 - One bad row refuses the whole list, and nothing is written.

@@ -36,14 +36,31 @@ A transmitter whose intervals are all in months or years is planned in calendar 
 The plan file has a row for each task that has an interval. `start_date`, `start_visit` and `cycle_length` belong to its transmitter. `level` is the smallest service that includes it, and `interval`, `unit` and `first_date` are that level's. Conditions are only in the report.
 
 ## What's proved
-These hold for every plan that's made from a transmitter's intervals and due dates. [src/promises.stet](src/promises.stet) states them.
-- Every task that has an interval is in a level.
+These hold for every list that's accepted, from the text that's read to the plan file that's saved. [src/main.stet](src/main.stet) joins the parts, with the options that were given.
+
+**Reading the list** ([sheet](src/sheet.stet), [fleet](src/fleet.stet), [row](src/row.stet))
+- Every row that isn't blank becomes a task, a condition or both, of the one transmitter that it names. A transmitter has nothing but what its own rows say.
+- A task is due one interval after it was last done, or has no due date if that cell is empty.
+
+**Each plan** ([promises](src/promises.stet), which count dates by their own [calendar](src/calendar.stet))
+- There is a plan for any transmitter that has a task with an interval, and each such task is in a level. Planning never crashes or hangs, given enough memory.
 - No task's interval gets longer, from whichever date it's counted.
 - A task's first visit is never later than its old due date, unless that's before the start date.
 - Overdue tasks are in the very first visit, which is then on the start date.
+- Each time that a task is done, a later visit does it again within its old interval, for as long as that ends by the year 9999. For that, a plan in months keeps to the 1st to the 28th.
 - Each level's interval is an exact whole multiple of the level below, and there are no more levels than allowed.
 - Each level's first date is one that the cycle reaches from its starting point, and none is before the start date.
+- With `--days-only`, every level counts days.
 
-The proofs don't rule out a crash. Indexes and ranges that aren't proved are checked at run time.
+**The plan file** ([plan_file](src/plan_file.stet))
+- Read as CSV, it has the header, one row for each planned task, and nothing else. The row has that task's own transmitter, level, interval and first date, and its transmitter's starting point.
+- A run with `--out` that succeeds has saved it there. Nothing is saved if the list is refused, or if the system says that `--out` is the list itself.
 
-Only tested: that the levels and the starting point are the cheapest (against searches of every choice, on small inputs), reading the list and working out its due dates, the labor figures, and writing the report and the plan file.
+### Where the proofs stop
+- They take as given how an interval such as `2 weeks` is read, which separator is guessed, which spaces are trimmed and which names count as the same. Those are only tested.
+- They don't say that a good list is accepted, or which bad rows are refused. That's only tested.
+- The report is proved to be made from the same plans and conditions, and printed whole. What it says is only tested, against the plans and a model of the labor. That includes the list of conditions that can't be expressed.
+- That the levels and the starting point are the cheapest is only tested, against searches of every choice, on small inputs.
+- That a crash or a failing disk leaves the old plan file or the new one is only tested.
+- A crash in reading or writing isn't ruled out. Indexes and ranges there that aren't proved are checked at run time, and damaged lists are tested. The claims on reading assume that the library's text functions return.
+- The new system is assumed to run a plan as "Reading a plan" says.
