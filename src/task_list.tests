@@ -107,3 +107,16 @@ test "a refused row's name still counts against a later one" {
   expect refusal("{header}N,Fan,soon,,5,\nN,Fan,7d,,5,\n")
     == "2: {BadRow.interval.message}; 3: {BadRow.repeated.message}"
 }
+
+const stray_quote =
+  "a quoted cell seems to hold other rows, so remove the stray quote or the cell's line breaks"
+
+test "two stray quotes don't hide the rows between them" {
+  hidden = each(
+    "N,Pump,7d,,5,\"\nN,Belt,7d,,5,\"\n",  // ditto marks
+    "N,Pump,7d,,5,\"hot, noisy\nN,Mast,1y,,5,\nN,Belt,7d,,5,slack over 1\"\n",
+    "N,Pump,7d,,5,\"noisy\r\nN,Belt,7d,,5,\r\n\"\r\n",
+    "N,\"Pump,7d,,5,\nN,Rack 19\",1y,,5,\n",
+  )
+  expect refusal("{header}N,Fan,7d,,5,noisy\n{hidden}") == "3: {stray_quote}"
+}
