@@ -120,3 +120,37 @@ test "two stray quotes don't hide the rows between them" {
   )
   expect refusal("{header}N,Fan,7d,,5,noisy\n{hidden}") == "3: {stray_quote}"
 }
+
+type LineAt = Int where 0 <= it < 5
+type CellAt = Int where 0 <= it < 7
+
+test "wherever quotes stray, a list is refused or has all its tasks" (
+  opened: LineAt,
+  closed: LineAt,
+  shift: CellAt,
+) {
+  var lines = [
+    "transmitter,task,interval,last_done,minutes,condition,notes",
+    "N,Fan,7d,2027-01-01,5,noisy,",
+    "N,Tube,,,,worn,spare",
+    "S,Pump,1m,,5,,",
+    "S,Mast,1y,2027-01-01,5,,tall",
+  ].map(line => {
+    cells: List<Text> = line.split(',').map(cell => copy cell)
+    cells[shift..] + cells[..shift]
+  })
+
+  lines[opened][each(0..7)].insert(0, "\"")
+  lines[closed][each(0..7)].add("\"")
+  separator = each(",", "\t")
+  text = lines.map(cells => cells.join(separator)).join("\n")
+  found = parse(text, date("2027-02-01")) catch _ { return }
+  expect found.sum(site => site.tasks.size) == 3
+  expect found.sum(site => site.conditions.size) == 2
+}
+
+test "a cell may have several lines, or many separators" {
+  trigger = each("hot, noisy\nor slow, or worn", "a\r\n\r\nb", "a,b,c,d,e,f,g", "a,b,c,d,e,f,g\nh")
+  expect rows("N,Fan,,,,\"{trigger}\"\n")[0].conditions
+    == [Condition { task: "Fan", trigger, has_interval: false }]
+}
