@@ -63,6 +63,8 @@ pub fn Fleet.new() -> Fleet {
   Fleet {}
 }
 
+pub fn Fleet.is_empty(self) -> Bool { @by_key.is_empty() }
+
 pub fn Fleet.add(edit self, row: Row, start: Date) {
   claim if succeeds { @rows == old @rows + [row] }
 

@@ -16,6 +16,7 @@ pub data Row {
 }
 
 pub table BadRow   | message: Str {
+  stray_quote      | "a quoted cell seems to hold other rows, so remove the stray quote or the cell's line breaks"
   no_transmitter   | "the transmitter has no name"
   no_task          | "the task has no name"
   repeated         | "this transmitter already has a task of that name"

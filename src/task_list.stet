@@ -34,6 +34,8 @@ pub fn parse(text: Str, start: Date) -> List<Transmitter> {
     var reader = csv.named_reader(text, separator)
     proof csv.table_splits_at_first_record(reader.names, csv.without_bom(text, true), separator)
     spec so_far = Sheet { header: Line { cells: reader.names }, lines: [] }
+    (header_line, is_header_wrapped) = (reader.line, reader.names.any(name => name.has('\n')))
+    if hides_rows(reader.names, separator) { problems.push(problem_at(header_line, :stray_quote)) }
     name_columns(edit reader)
     while reader.next() {
       invariant not reader.is_exact() and reader.separator_byte() == separator
@@ -43,9 +45,19 @@ pub fn parse(text: Str, start: Date) -> List<Transmitter> {
 
       spec so_far = Sheet { ..so_far, lines: so_far.lines + [Line { cells: reader.row }] }
       if reader.row.all(value => value.is_blank()) { continue }
-      found.add(current_row(reader, proof_only(so_far.header)), start) catch bad {
-        problems.push(Problem { line: reader.line, message: bad.message })
+      if hides_rows(reader.row, separator) {
+        problems.push(problem_at(reader.line, :stray_quote))
+        continue
       }
+
+      found.add(current_row(reader, proof_only(so_far.header)), start) catch bad {
+        problems.push(problem_at(reader.line, bad))
+      }
+    }
+
+    // If a heading has taken in every row, the header has no true width for `hides_rows` to go by.
+    if is_header_wrapped and found.is_empty() and problems.is_empty() {
+      problems.push(problem_at(header_line, :stray_quote))
     }
   } catch csv.ParseError(e) {
     problems.push(Problem { line: e.line, message: "{e.kind.message()}" })
@@ -54,6 +66,21 @@ pub fn parse(text: Str, start: Date) -> List<Transmitter> {
   if not problems.is_empty() { fail Refused { problems } }
   prove so_far.is_all_of(text)
   found.transmitters()
+}
+
+fn problem_at(line: Size, bad: BadRow) -> Problem { Problem { line, message: bad.message } }
+
+// Two stray quotes, such as ditto or inch marks, are valid CSV, and make one cell of all the rows
+// between them. Without them, that cell's first line would finish a row, and a later one begin one.
+fn hides_rows(cells: [Text], separator: csv.Separator) -> Bool {
+  for cells_before, value in cells {
+    (first, some(later)) = value.cut('\n') else continue
+    finishes_a_row = cells_before + first.split(separator).count() >= cells.size
+    begins_a_row = later.split('\n').any(line => line.split(separator).count() > cells_before)
+    if finishes_a_row and begins_a_row { return true }
+  }
+
+  false
 }
 
 // Refuses the list if a column is missing, since every row would then be wrong.

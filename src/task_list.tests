@@ -49,6 +49,7 @@ test "a second column of one name isn't ignored" {
 }
 
 table example_of(bad: BadRow) -> Str {
+  :stray_quote      => "N,Pump,7d,,5,\"\nN,Belt,7d,,5,\""
   :no_transmitter   => " ,Pump,7d,,5,"
   :no_task          => "N,,7d,,5,"
   :repeated         => "n,FAN,,,,noisy"
@@ -108,28 +109,20 @@ test "a refused row's name still counts against a later one" {
     == "2: {BadRow.interval.message}; 3: {BadRow.repeated.message}"
 }
 
-const stray_quote =
-  "a quoted cell seems to hold other rows, so remove the stray quote or the cell's line breaks"
-
 test "two stray quotes don't hide the rows between them" {
   hidden = each(
     "N,Pump,7d,,5,\"\nN,Belt,7d,,5,\"\n",  // ditto marks
     "N,Pump,7d,,5,\"hot, noisy\nN,Mast,1y,,5,\nN,Belt,7d,,5,slack over 1\"\n",
     "N,Pump,7d,,5,\"noisy\r\nN,Belt,7d,,5,\r\n\"\r\n",
+    "\",Pump,7d,,5,\n\",Belt,7d,,5,\n",
     "N,\"Pump,7d,,5,\nN,Rack 19\",1y,,5,\n",
   )
-  expect refusal("{header}N,Fan,7d,,5,noisy\n{hidden}") == "3: {stray_quote}"
+  expect refusal("{header}N,Fan,7d,,5,noisy\n{hidden}") == "3: {BadRow.stray_quote.message}"
 }
 
-type LineAt = Int where 0 <= it < 5
-type CellAt = Int where 0 <= it < 7
-
-test "wherever quotes stray, a list is refused or has all its tasks" (
-  opened: LineAt,
-  closed: LineAt,
-  shift: CellAt,
-) {
-  var lines = [
+test "wherever quotes stray, a list is refused or has all its tasks" {
+  (shift, separator) = (each(0..7), each(",", "\t"))
+  lines = [
     "transmitter,task,interval,last_done,minutes,condition,notes",
     "N,Fan,7d,2027-01-01,5,noisy,",
     "N,Tube,,,,worn,spare",
@@ -140,17 +133,32 @@ test "wherever quotes stray, a list is refused or has all its tasks" (
     cells[shift..] + cells[..shift]
   })
 
-  lines[opened][each(0..7)].insert(0, "\"")
-  lines[closed][each(0..7)].add("\"")
-  separator = each(",", "\t")
-  text = lines.map(cells => cells.join(separator)).join("\n")
-  found = parse(text, date("2027-02-01")) catch _ { return }
-  expect found.sum(site => site.tasks.size) == 3
-  expect found.sum(site => site.conditions.size) == 2
+  for opened in 0..35 {
+    for closed in 0..35 {
+      var damaged = copy lines
+      damaged[opened / 7][opened % 7].insert(0, "\"")
+      damaged[closed / 7][closed % 7].add("\"")
+      text = damaged.map(cells => cells.join(separator)).join("\n")
+      found = parse(text, date("2027-02-01")) catch _ { continue }
+      expect found.sum(site => site.tasks.size) == 3
+      expect found.sum(site => site.conditions.size) == 2
+    }
+  }
 }
 
 test "a cell may have several lines, or many separators" {
   trigger = each("hot, noisy\nor slow, or worn", "a\r\n\r\nb", "a,b,c,d,e,f,g", "a,b,c,d,e,f,g\nh")
   expect rows("N,Fan,,,,\"{trigger}\"\n")[0].conditions
     == [Condition { task: "Fan", trigger, has_interval: false }]
+}
+
+test "one cell's separators don't count against another's lines" {
+  expect refusal("{header.trim()},parts\nN,Fan,,,,\"hot\nor worn\",\"a,b,c,d,e,f,g\"\n")
+    == "accepted"
+}
+
+test "a heading may have several lines, unless it has taken in every row" {
+  expect refusal("{header.trim()},\"part\nnumber\"\nN,Fan,7d,,5,,F1\n") == "accepted"
+  expect refusal("{header.trim()},\"notes\nN,Rack 19\",7d,,5,,\n")
+    == "1: {BadRow.stray_quote.message}"
 }
