@@ -162,3 +162,12 @@ test "a heading may have several lines, unless it has taken in every row" {
   expect refusal("{header.trim()},\"notes\nN,Rack 19\",7d,,5,,\n")
     == "1: {BadRow.stray_quote.message}"
 }
+
+test "commas in a heading or a cell aren't taken for the separator" {
+  (heading, note) = each(
+    ("Parts (fan, belt, filter, tube, fuse, pump, hose, other)", "fan, belt"),
+    ("Notes", "\"1,5 bar\t19\"\"\n19\"\"\t1,5 bar\n19\"\"\thot\""),
+  )
+  text = "transmitter;task;interval;last_done;minutes;condition;{heading}\nN;Fan;7d;;5;;{note}\n"
+  expect refusal(text) == "accepted"
+}
