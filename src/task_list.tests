@@ -171,3 +171,37 @@ test "commas in a heading or a cell aren't taken for the separator" {
   text = "transmitter;task;interval;last_done;minutes;condition;{heading}\nN;Fan;7d;;5;;{note}\n"
   expect refusal(text) == "accepted"
 }
+
+type CellAt = Int where 0 <= it < 7
+
+table Piece | written: Str {
+  word      | "hot"
+  number    | "1,5"
+  comma     | ", "
+  semicolon | ";"
+  tab       | "\t"
+  bar       | "|"
+  inches    | "19\""
+}
+
+fn prose(pieces: [Piece]) -> Text { "({pieces.map(piece => piece.written).join("")})" }
+
+test "a good list is read the same, whatever its separator and its free text" (
+  heading: List<Piece>,
+  triggers: List<List<Piece>>,
+  shift: CellAt,
+) {
+  var lines: List<List<Text>> = [
+    ["Transmitter", "Task", "Interval", "Last done", "Minutes", "Condition", prose(heading)],
+  ]
+  var expected = List<Condition>()
+  for i, trigger in triggers {
+    lines.push(["N", "{i}", "7d", "", "5", prose(trigger), prose(trigger.reversed())])
+    expected.push(Condition { task: "{i}", trigger: prose(trigger), has_interval: true })
+  }
+
+  var writer = csv.Writer.for_programs(each(',', ';', '\t', '|'))
+  for cells in lines { writer.write_row(cells[shift..] + cells[..shift]) }
+  found = parse(writer.take_text(), date("2027-02-01"))
+  expect found.flat_map(site => site.conditions) == expected
+}
