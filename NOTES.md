@@ -20,7 +20,7 @@
 - One bad row refuses the whole list, and nothing is written.
 - A last completion date after the start date is refused, and so is a task that's next due after the year 9999.
 - Names are compared without case or surrounding spaces. A transmitter can't have two tasks of one name.
-- Cells may be separated by commas, semicolons, tabs or bars. Headings may be in any case, and other columns are ignored.
+- Cells may be separated by commas, semicolons, tabs or bars, whichever the header's six columns are. Headings may be in any case, and other columns are ignored.
 - A quoted cell may have several lines. But it's refused if, without its quotes, it would make two or more whole rows, since stray quotes may be hiding tasks. So is a heading of several lines with no row under it.
 - `last_done` and `minutes` are ignored for a task that has no interval.
 - A month after January 31 is the last day of February.

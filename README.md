@@ -57,7 +57,7 @@ These hold for every list that's accepted, from the text that's read to the plan
 - A run with `--out` that succeeds has saved it there. Nothing is saved if the list is refused, or if the system says that `--out` is the list itself.
 
 ### Where the proofs stop
-- They take as given how an interval such as `2 weeks` is read, which separator is guessed, which spaces are trimmed and which names count as the same. Those are only tested.
+- They take as given how an interval such as `2 weeks` is read, which spaces are trimmed and which names count as the same. Those are only tested.
 - They don't say that a good list is accepted, or which bad rows are refused. That's only tested.
 - The report is proved to be made from the same plans and conditions, and printed whole. What it says is only tested, against the plans and a model of the labor. That includes the list of conditions that can't be expressed.
 - That the levels and the starting point are the cheapest is only tested, against searches of every choice, on small inputs.

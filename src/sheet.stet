@@ -5,11 +5,18 @@ import unicode
 import ./row { Row }
 
 pub data Line { cells: List<Text> }
-pub data Sheet { header: Line, lines: List<Line> }
+pub data Sheet { separator: csv.Separator, header: Line, lines: List<Line> }
 
-// The sheet has every cell of the text, and no others.
+// The sheet has every cell of the text, and no others. It's split by the separator that gives the
+// header all its columns.
 pub spec fn Sheet.is_all_of(self, text: Str) -> Bool {
-  csv.table_of(csv.without_bom(text, true), csv.guess_separator(text)) == @table()
+  csv.table_of(csv.without_bom(text, true), @separator) == @table() and @header.names_every_column()
+}
+
+pub spec fn Line.names_every_column(self) -> Bool {
+  every name in ["transmitter", "task", "interval", "last_done", "minutes", "condition"] {
+    @column_names().has(name)
+  }
 }
 
 pub spec fn Sheet.table(self) -> [[[u8]]] { [@header.bytes()] + @lines.map(line => line.bytes()) }

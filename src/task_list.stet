@@ -26,19 +26,20 @@ pub spec fn is_read_from(transmitters: [Transmitter], text: Str) -> Bool {
 pub fn parse(text: Str, start: Date) -> List<Transmitter> {
   claim if succeeds { is_read_from(result, text) }
 
-  separator = csv.guess_separator(text)
+  separator = separator_of(text)
   var found = Fleet.new(), problems = List<Problem>()
   spec whole = csv.table_of(csv.without_bom(text, true), separator)
-  spec var so_far = Sheet { header: Line { cells: [] }, lines: [] }
+  spec var so_far = Sheet { separator, header: Line { cells: [] }, lines: [] }
   {
     var reader = csv.named_reader(text, separator)
     proof csv.table_splits_at_first_record(reader.names, csv.without_bom(text, true), separator)
-    spec so_far = Sheet { header: Line { cells: reader.names }, lines: [] }
+    spec so_far = Sheet { separator, header: Line { cells: reader.names }, lines: [] }
     (header_line, is_header_wrapped) = (reader.line, reader.names.any(name => name.has('\n')))
     if hides_rows(reader.names, separator) { problems.push(problem_at(header_line, :stray_quote)) }
     name_columns(edit reader)
     while reader.next() {
       invariant not reader.is_exact() and reader.separator_byte() == separator
+      invariant so_far.separator == separator and so_far.header.names_every_column()
       invariant whole == so_far.table() + csv.table_of(reader.remaining(), separator)
       invariant so_far.lines.size + reader.remaining().size <= text.size
       invariant if problems.is_empty() { found.rows == so_far.rows() }
@@ -83,18 +84,36 @@ fn hides_rows(cells: [Text], separator: csv.Separator) -> Bool {
   false
 }
 
+const separators: [csv.Separator; 4] = [',', ';', '\t', '|']
+
+// The headings are known, so they settle this. The rows' free text could mislead a guess.
+fn separator_of(text: Str) -> csv.Separator {
+  separators.min_by(separator => {
+    var reader = csv.reader(text, separator)
+    _ = reader.next() catch _ { return Column.all.size }
+    missing_columns(reader.row.map(heading => column_name(heading))).size
+  }) else panic("there are separators")
+}
+
+fn column_name(heading: Str) -> Text { heading.trim().lower_ascii().replace(" ", "_") }
+
+fn missing_columns(names: [Text]) -> List<Column> {
+  Column.all.filter(column => not names.has(column.name))
+}
+
 // Refuses the list if a column is missing, since every row would then be wrong.
 fn name_columns(edit reader: csv.Reader) {
   claim if succeeds {
-    reader.names == Line { cells: old reader.names }.column_names() and reader.names.size > 0
+    reader.names == Line { cells: old reader.names }.column_names()
+      and Line { cells: old reader.names }.names_every_column()
   }
 
   claim reader.remaining() == (old reader).remaining()
     and reader.is_exact() == (old reader).is_exact()
     and reader.separator_byte() == (old reader).separator_byte()
 
-  reader.rename_columns(name => name.trim().lower_ascii().replace(" ", "_"))
-  missing = Column.all.filter(column => not reader.names.has(column.name))
+  reader.rename_columns(column_name)
+  missing = missing_columns(reader.names)
   if not missing.is_empty() {
     names = missing.map(column => column.name).join(", ")
     fail Refused { problems: [Problem { line: reader.line, message: "the header lacks {names}" }] }

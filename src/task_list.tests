@@ -205,3 +205,8 @@ test "a good list is read the same, whatever its separator and its free text" (
   found = parse(writer.take_text(), date("2027-02-01"))
   expect found.flat_map(site => site.conditions) == expected
 }
+
+test "a missing column is named, whatever the separator" {
+  text = "transmitter,task,interval,last_done,minutes\n".replace(",", each(";", "\t", "|"))
+  expect refusal(text) == "1: the header lacks condition"
+}
