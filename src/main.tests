@@ -94,6 +94,19 @@ test "travel counts against more frequent visits, and is in the extra labor" wit
   })
 }
 
+test "travel counts against an earlier start, and is in the work brought forward" with scenarios {
+  fan = "N,Fan,30d,2027-02-01,5,\n"
+  with_tool(() => {
+    // Starting 29 days sooner would keep the mast from being one day early.
+    printed = run_on("{fan}N,Mast,90d,2027-01-03,600,\n", "--visit-minutes 600").stdout
+    expect printed.lines()[1] == "  Start on 2027-03-03 with visit 2 of 3 in the cycle."
+
+    // An overdue mast leaves no choice, so the fan and the trip are a whole interval early.
+    forced = run_on("{fan}N,Mast,90d,,600,\n", "--visit-minutes 600").stdout
+    expect forced.ends_with("Work brought forward: 10.08 hours, once\n")
+  })
+}
+
 test "months are kept unless the new system or the start date rules them out" with scenarios {
   with_tool(() => {
     expect run_on("N,Fan,3m,,5,\n").stdout.contains("1      3 months")
