@@ -120,30 +120,33 @@ test "two whole cycles leave no task waiting longer than before" (
 }
 
 // Returns the labor that this starting point brings forward, or none if it makes a task late.
-fn model_early_labor(plan: Plan, start: Date, first: Date, number: Int) -> F64? {
+fn model_early_labor(plan: Plan, terms: Terms, first: Date, number: Int) -> F64? {
+  start = terms.start
   intervals = plan.services.map(service => service.interval)
   visits = model_visits(intervals, first, number, plan.cycle_length)
-  var labor = 0.0
+  var labor = 0.0, trip_early = Int.max_value()
   for placed in plan.placements {
     due = placed.task.due else start
     early = time.days_between(dates_of(placed, visits)[0], if due < start { start } else { due })
     if early < 0 { return none }
     labor += F64(placed.task.minutes * early) / F64(intervals[placed.level].count)
+    trip_early = min(trip_early, time.days_between(first, if due < start { start } else { due }))
   }
 
-  labor
+  labor + F64(terms.visit_minutes * trip_early) / F64(intervals[0].count)
 }
 
 test "no other starting point brings less labor forward" (samples: Samples, offset: Offset) {
   start = start_at(offset)
-  plan = make(tasks_of(samples, start, each(false, true)), Terms { start, max_levels: 3 })
-  least = model_early_labor(plan, start, plan.services[0].first_date, plan.services[0].first_visit)
+  terms = Terms { start, max_levels: 3, visit_minutes: each(0, 240) }
+  plan = make(tasks_of(samples, start, each(false, true)), terms)
+  least = model_early_labor(plan, terms, plan.services[0].first_date, plan.services[0].first_visit)
     else panic("the plan makes a task late")
   for first in start.through(plan.placements[0].task.due else start) + [start] {
     // Some month would then be too long, as from February 28 to March 29.
     if plan.services[0].interval.unit is :months and first.day > 28 { continue }
     for number in 1..=plan.cycle_length {
-      if model_early_labor(plan, start, first, number) is some(labor) {
+      if model_early_labor(plan, terms, first, number) is some(labor) {
         expect labor > least - 1e-8
       }
     }

@@ -123,6 +123,9 @@ fn model_hours(site: Site, made: Plan, terms: Terms) -> [F64; 3] {
     early += F64(job.minutes) / 60.0 * F64(days_early) / mean_days(service.interval)
   }
 
+  soonest = site.jobs.map(job => job.due.days_left).min() else panic("a plan has a task")
+  trip_early = soonest - time.days_between(terms.start, made.services[0].first_date)
+  early += F64(terms.visit_minutes) / 60.0 * F64(trip_early) / mean_days(made.services[0].interval)
   [before, after, early]
 }
 
