@@ -28,4 +28,4 @@
 - The levels don't depend on what's due, apart from that choice of days. Of equally cheap levels, those with fewer visits win, and of equally cheap starting points, the lowest visit number.
 - The first visit is as late as the due dates allow, even if that's more than one interval after the start date.
 - Yearly labor takes a year as 365.2425 days. Work brought forward is each task's labor times the part of its new interval by which it's early.
-- With `--visit-minutes`, the labor totals include the visits, and the old system is taken to have had as many as its most frequent task.
+- With `--visit-minutes`, the visits count in the choice of levels and of the starting point, and in every labor total. The old system is taken to have had as many as its most frequent task, with the next when its soonest task was due.

@@ -1,6 +1,6 @@
 // What becomes of a transmitter's tasks, and what that costs.
 import time { Date }
-import ./interval
+import ./interval { Interval }
 import ./plan { Plan, Service, Terms }
 import ./promises
 import ./task { Condition, Task, Transmitter }
@@ -42,21 +42,26 @@ pub fn Labor.add(edit self, other: Labor) {
 }
 
 pub fn task_labor(task: Task, service: Service, start: Date) -> Labor {
-  hours = F64(task.minutes) / 60.0
-  before = hours * task.interval.times_a_year()
+  moved_labor(task.minutes, task.interval, task.deadline(start), service)
+}
+
+// Returns the labor of work that gives up its own interval and deadline for the service's.
+fn moved_labor(minutes: Int, own: Interval, deadline: Date, service: Service) -> Labor {
+  hours = F64(minutes) / 60.0
+  before = hours * own.times_a_year()
   after = hours * service.interval.times_a_year()
-  days_early = time.days_between(service.first_date, task.deadline(start))
+  days_early = time.days_between(service.first_date, deadline)
   Labor { before, extra: after - before, early: after * F64(days_early) / interval.days_per_year }
 }
 
 // The list doesn't say how often the site was visited, so this takes the least that's possible: as
-// often as its most frequent task.
+// often as its most frequent task, and next when its soonest task was due.
 fn visit_labor(made: Plan, terms: Terms) -> Labor {
-  hours = F64(terms.visit_minutes) / 60.0
   busiest = made.placements.max_by(placed => placed.task.interval.times_a_year())
     else panic("a plan has a task")
-  before = hours * busiest.task.interval.times_a_year()
-  Labor { before, extra: hours * made.services[0].interval.times_a_year() - before }
+  soonest = made.placements.map(placed => placed.task.deadline(terms.start)).min()
+    else panic("a plan has a task")
+  moved_labor(terms.visit_minutes, busiest.task.interval, soonest, made.services[0])
 }
 
 pub fn plan_labor(made: Plan, terms: Terms) -> Labor {

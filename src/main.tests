@@ -101,9 +101,13 @@ test "travel counts against an earlier start, and is in the work brought forward
     printed = run_on("{fan}N,Mast,90d,2027-01-03,600,\n", "--visit-minutes 600").stdout
     expect printed.lines()[1] == "  Start on 2027-03-03 with visit 2 of 3 in the cycle."
 
-    // An overdue mast leaves no choice, so the fan and the trip are a whole interval early.
+    // For a nearer site it's worth having the fan and the trip half an interval early.
+    near = run_on("{fan}N,Mast,90d,2027-01-17,600,\n", "--visit-minutes 60").stdout
+    expect near.ends_with("Work brought forward: 0.54 hours, once\n")
+
+    // An overdue mast called for a trip anyway, so only the fan is early.
     forced = run_on("{fan}N,Mast,90d,,600,\n", "--visit-minutes 600").stdout
-    expect forced.ends_with("Work brought forward: 10.08 hours, once\n")
+    expect forced.ends_with("Work brought forward: 0.08 hours, once\n")
   })
 }
 

@@ -66,7 +66,7 @@ pub fn make(tasks: [Task], terms: Terms) -> Plan {
   }
 
   prove every count in nested.intervals { unit is :days or count <= interval.max_months }
-  carried = needs(placements, nested.intervals.size, unit, start)
+  carried = needs(placements, nested.intervals.size, unit, start, terms.visit_minutes)
   first = entry.choose(nested, unit, carried, slots.on_or_after(start, unit))
   services = List.filled_by(nested.intervals.size, level => service_at(nested, unit, level, first))
 
@@ -162,9 +162,16 @@ fn service_at(nested: Levels, unit: Unit, level: Size, first: Entry) -> Service 
   }
 }
 
-// A level has to come round by the earliest deadline of its own tasks.
-fn needs(placements: [Placement], level_count: Size, unit: Unit, start: Date) -> List<Need> {
-  require every placed in placements { placed.level < level_count }
+// A level has to come round by the earliest deadline of its own tasks. The smallest also carries
+// the labor of making the visit.
+fn needs(
+  placements: [Placement],
+  level_count: Size,
+  unit: Unit,
+  start: Date,
+  visit_minutes: VisitMinutes,
+) -> List<Need> {
+  require level_count >= 1, every placed in placements { placed.level < level_count }
   claim every need in result {
     need.deadline == slots.last or any placed in placements {
       need.deadline == slots.on_or_before(placed.task.deadline(start), unit)
@@ -178,6 +185,7 @@ fn needs(placements: [Placement], level_count: Size, unit: Unit, start: Date) ->
   }
 
   var found = List.filled(level_count, Need { deadline: slots.last, minutes: 0.0 })
+  found[0].minutes = F64(visit_minutes)
   for placed in placements {
     edit need = found[placed.level]
     need.deadline = min(need.deadline, slots.on_or_before(placed.task.deadline(start), unit))
