@@ -49,7 +49,7 @@ These hold for every list that's accepted, from the text that's read to the plan
 - Overdue tasks are in the very first visit, which is then on the start date.
 - Each time that a task is done, a later visit does it again within its old interval, for as long as that ends by the year 9999. For that, a plan in months keeps to the 1st to the 28th.
 - Each level's interval is an exact whole multiple of the level below, and there are no more levels than allowed.
-- Each level's first date is one that the cycle reaches from its starting point, and none is before the start date.
+- Each level's first date is the first on which the cycle reaches it from the starting point, and none is before the start date.
 - With `--days-only`, every level counts days.
 
 **The plan file** ([plan_file](src/plan_file.stet))

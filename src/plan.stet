@@ -41,6 +41,7 @@ pub fn make(tasks: [Task], terms: Terms) -> Plan {
   claim promises.has_nested_levels(result, terms.max_levels)
   claim promises.starts_within_the_cycle(result)
   claim promises.dates_follow_the_cycle(result, terms.start)
+  claim promises.skips_no_service(result)
   claim terms.has_months or promises.counts_only_days(result)
   claim promises.keeps_months_to_the_28th(result)
   claim promises.never_leaves_a_task_waiting(result) by { every_task_comes_round_in_time(result) }
@@ -133,6 +134,10 @@ fn service_at(nested: Levels, unit: Unit, level: Size, first: Entry) -> Service 
   require level < nested.intervals.size
   claim result.interval.count == nested.intervals[level] and result.interval.unit == unit
   claim result.first_visit >= first.visit and cycle.comes_round(nested, level, result.first_visit)
+  claim every sooner in first.visit..result.first_visit {
+    not cycle.comes_round(nested, level, sooner)
+  }
+
   claim if level == 0 { result.first_visit == first.visit }
   claim slots.is_date_of(
     result.first_date,

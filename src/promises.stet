@@ -14,6 +14,7 @@ pub spec fn are_all_kept(plan: Plan, tasks: [Task], terms: Terms) -> Bool {
     and has_nested_levels(plan, terms.max_levels)
     and starts_within_the_cycle(plan)
     and dates_follow_the_cycle(plan, terms.start)
+    and skips_no_service(plan)
     and (terms.has_months or counts_only_days(plan))
     and keeps_months_to_the_28th(plan)
     and never_leaves_a_task_waiting(plan)
@@ -74,6 +75,16 @@ pub spec fn dates_follow_the_cycle(plan: Plan, start: Date) -> Bool {
       and 1 <= smallest.first_visit <= service.first_visit
       and is_part_of_visit(service, smallest, service.first_visit)
       and date_of_visit(smallest, service.first_visit) == service.first_date
+  }
+}
+
+// The visit that's given for a service is its very first, so the new system never calls for one
+// sooner than the engineers were told.
+pub spec fn skips_no_service(plan: Plan) -> Bool {
+  every service in plan.services {
+    every sooner in plan.services[0].first_visit..service.first_visit {
+      not is_part_of_visit(service, plan.services[0], sooner)
+    }
   }
 }
 
