@@ -6,6 +6,9 @@
 - **Can the new system count calendar months?** We assume so, unless the user says that it only counts days.
 - **What does a trip to the site cost?** Nothing, unless the user says. So by default a plan may add visits to spare a long task.
 - **What if a task has no last completion date?** Nobody can say that it isn't overdue, so it goes into the first visit.
+- **Are names that only look alike the same transmitter?** We assume not. `TX 1` with two spaces, a no-break space or an invisible character gets a plan of its own. They could be merged or refused instead.
+- **Should a row with too few cells be accepted?** We assume not, even for a line of nothing but spaces. It refuses the list, and later rows aren't checked.
+- **Are intervals of centuries used to mean "never"?** We assume not. They're planned, but the time grows with the longest interval: in days, 9,999 years take about a second for each transmitter.
 
 ## Rules that must always hold
 1. No task's interval gets longer, between any two of its visits. So a plan in months keeps to the 1st to the 28th.

@@ -13,9 +13,9 @@ That prints [this report](examples/report.txt), with each transmitter's plan, it
 | `--levels N` | The most levels that a transmitter may have, 4 by default. |
 | `--visit-minutes N` | Travel and setup for each visit, 0 by default. Set it for remote sites, or a plan may add trips to spare a long task. |
 | `--days-only` | Never plan in calendar months. |
-| `--out PATH` | Also write the plans as CSV, replacing that file. |
+| `--out PATH` | Also write the plans as CSV, replacing that file. It can't be a named pipe. |
 
-It exits with 1 if the list has mistakes, which it names by line, with 2 for a wrong command line or an unreadable file, and with 3 if the output couldn't be written.
+It exits with 1 if the list has mistakes, which it names by line, with 2 for a wrong command line or an unreadable file, and with 3 if the output couldn't be written. A closed pipe, as after `| head`, ends it quietly with 141.
 
 ## The task list
 It's a CSV file in UTF-8, like [this one](examples/tasks.csv), with these six columns in any order.
@@ -31,7 +31,7 @@ It's a CSV file in UTF-8, like [this one](examples/tasks.csv), with these six co
 ## Reading a plan
 The levels are those that take the least labor a year, and each task goes into the largest level that comes round often enough. The visits of a cycle are numbered from 1, and the last is the largest service. With levels of 1, 3 and 12 months, visits 3, 6 and 9 are level 2, and visit 12 is level 3. The plan starts with the visit and the date that bring the least work forward.
 
-A transmitter whose intervals are all in months or years is planned in calendar months, with visits no later than the 28th. Any other is planned in days, and a month then counts as short as it can be: 1 month is 28 days, 3 months are 89 and a year is 365.
+A transmitter whose intervals are all in months or years is planned in calendar months, with visits no later than the 28th. Any other is planned in days, and months then count as short as they can be, with no leap days: 1 month is 28 days, 3 months are 89, a year is 365 and 10 years are 3,650.
 
 The plan file has a row for each task that has an interval. `start_date`, `start_visit` and `cycle_length` belong to its transmitter. `level` is the smallest service that includes it, and `interval`, `unit` and `first_date` are that level's. Conditions are only in the report.
 
@@ -58,9 +58,11 @@ These hold for every list that's accepted, from the text that's read to the plan
 
 ### Where the proofs stop
 - They take as given how an interval such as `2 weeks` is read, which spaces are trimmed and which names count as the same. Those are only tested.
+- A row is what CSV makes of the text. That stray quotes can't hide tasks inside another row's cell is only tested, for rows that have all their cells.
 - They don't say that a good list is accepted, or which bad rows are refused. That's only tested.
 - The report is proved to be made from the same plans and conditions, and printed whole. What it says is only tested, against the plans and a model of the labor. That includes the list of conditions that can't be expressed.
 - That the levels and the starting point are the cheapest is only tested, against searches of every choice, on small inputs.
+- Reading the command line, the exit codes, and that a transmitter's name keeps its first spelling are only tested.
 - That a crash or a failing disk leaves the old plan file or the new one is only tested.
 - A crash in reading or writing isn't ruled out. Indexes and ranges there that aren't proved are checked at run time, and damaged lists are tested. The claims on reading assume that the library's text functions return.
 - The new system is assumed to run a plan as "Reading a plan" says.
