@@ -163,3 +163,95 @@ test "a damaged list is planned or refused, and never panics" (position: u16, ne
   expect report.text(conversions, terms).contains("Total for")
   expect plan_file.text(conversions).starts_with("transmitter,")
 }
+
+test "names that only look alike share one plan" with scenarios {
+  rows = "TX 1,Change filter,1 month,2027-01-10,30,\n"
+    + "TX  1,Check belt,3 months,2026-12-10,30,\n"
+    + "tx\u{a0}1,Clean cavity,1 year,2026-06-10,240,\n"
+    + "\u{feff}T\u{ad}X \u{200b} 1\u{200e},Replace tube,,,,emission below 80%\n"
+  report = """
+    TX 1
+      Start on 2027-02-10 with visit 8 of 12 in the cycle.
+
+      Level  Every      First on    At visit
+      1      1 month    2027-02-10  8
+      2      3 months   2027-03-10  9
+      3      12 months  2027-06-10  12
+
+      Task           In levels  First on    Was due
+      Change filter  1-3        2027-02-10  2027-02-10
+      Check belt     2-3        2027-03-10  2027-03-10
+      Clean cavity   3          2027-06-10  2027-06-10
+
+      Extra labor: 0.00 hours a year (from 12.00 to 12.00)
+      Work brought forward: 0.00 hours, once
+
+      Can't be expressed  Condition           In the plan
+      Replace tube        emission below 80%  no
+
+    Total for 1 transmitter
+      Tasks planned: 3 (0 overdue, 0 shortened)
+      Conditions that can't be expressed: 1
+      Extra labor: 0.00 hours a year (from 12.00 to 12.00)
+      Work brought forward: 0.00 hours, once
+
+    """
+  with_tool(() => { expect run_on(rows) == CommandResult { stdout: report } })
+}
+
+test "an invisible character doesn't count as a space" with scenarios {
+  rows = "TX 1,Change filter,1 month,2027-01-10,30,\n"
+    + "TX1,Change filter,1 month,2027-01-12,30,\n"
+    + "TX\u{200b}1,Check belt,3 months,2026-12-12,30,\n"
+  report = """
+    TX 1
+      Start on 2027-02-10 with visit 1 of 1 in the cycle.
+
+      Level  Every    First on    At visit
+      1      1 month  2027-02-10  1
+
+      Task           In levels  First on    Was due
+      Change filter  1          2027-02-10  2027-02-10
+
+      Extra labor: 0.00 hours a year (from 6.00 to 6.00)
+      Work brought forward: 0.00 hours, once
+
+    TX1
+      Start on 2027-02-12 with visit 2 of 3 in the cycle.
+
+      Level  Every     First on    At visit
+      1      1 month   2027-02-12  2
+      2      3 months  2027-03-12  3
+
+      Task           In levels  First on    Was due
+      Change filter  1-2        2027-02-12  2027-02-12
+      Check belt     2          2027-03-12  2027-03-12
+
+      Extra labor: 0.00 hours a year (from 8.00 to 8.00)
+      Work brought forward: 0.00 hours, once
+
+    Total for 2 transmitters
+      Tasks planned: 3 (0 overdue, 0 shortened)
+      Conditions that can't be expressed: 0
+      Extra labor: 0.00 hours a year (from 14.00 to 14.00)
+      Work brought forward: 0.00 hours, once
+
+    """
+  with_tool(() => { expect run_on(rows) == CommandResult { stdout: report } })
+}
+
+const filter_row = "TX 1,Change filter,1 month,2027-01-10,30,\n"
+
+fn refused_with(problems: [Str]) -> CommandResult {
+  lines = problems.map(problem => "service-levels: in.csv:{problem}\n")
+  CommandResult { exit_code: 1, stderr: lines.join("") }
+}
+
+test "a task that looks like another, or a name that can't be seen, is refused" with scenarios {
+  with_tool(() => {
+    expect run_on("{filter_row}TX 1,change\u{a0} filter,3 months,2026-12-10,30,\n")
+      == refused_with(["3: this transmitter already has a task of that name"])
+    expect run_on("{filter_row}\u{200b} \u{2060},Check belt,3 months,2026-12-10,30,\n")
+      == refused_with(["3: the transmitter has no name"])
+  })
+}
