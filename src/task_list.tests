@@ -210,3 +210,79 @@ test "a missing column is named, whatever the separator" {
   text = "transmitter,task,interval,last_done,minutes\n".replace(",", each(";", "\t", "|"))
   expect refusal(text) == "1: the header lacks condition"
 }
+
+const invisibles: [Char] = ['\u{ad}', '\u{200b}', '\u{200e}', '\u{200f}', '\u{2060}', '\u{feff}']
+
+// All of Unicode's white space.
+const spaces: [Char] = [
+  ' ', '\t', '\n', '\u{b}', '\u{c}', '\r', '\u{85}', '\u{a0}', '\u{1680}', '\u{2000}', '\u{2001}',
+  '\u{2002}', '\u{2003}', '\u{2004}', '\u{2005}', '\u{2006}', '\u{2007}', '\u{2008}', '\u{2009}',
+  '\u{200a}', '\u{2028}', '\u{2029}', '\u{202f}', '\u{205f}', '\u{3000}',
+]
+
+// No two of these are the same name.
+table Meant | written: Str {
+  spaced    | "TX 1"
+  joined    | "TX1"
+  dashed    | "TX-1"
+  shifted   | "T X1"
+  accented  | "TU\u{308} 1"
+  nothing   | ""
+}
+
+// The ways to type a name differently without changing it.
+type Slip =
+  | lower_case
+  | composed
+  | invisible(at: u8, which: u8)
+  | other_space(which: u8)
+  | longer_space(which: u8)
+  | padded(which: u8)
+
+data Typed { meant: Meant, slips: List<Slip> } where slips.size <= 6
+
+fn pick(chars: [Char], which: u8) -> Text { "{chars[Int(which) % chars.size]}" }
+
+fn Typed.spelling(self) -> Text {
+  var name: Text = @meant.written
+  for slip in @slips {
+    name = match slip {
+      :lower_case => unicode.lower(name)
+      :composed => unicode.nfc(name)
+      :invisible(at, which) => {
+        var parts = name.char_list().map(c => "{c}")
+        parts.insert(Int(at) % (parts.size + 1), pick(invisibles, which))
+        parts.join("")
+      }
+      :other_space(which) => name.replace(" ", pick(spaces, which))
+      :longer_space(which) => name.replace(" ", " {pick(spaces, which)}")
+      :padded(which) => "{pick(spaces, which)}{name}{pick(spaces, which)}"
+    }
+  }
+
+  name
+}
+
+test "rows share a transmitter just when they mean the same name" (names: List<Typed>) {
+  named = names.filter(name => name.meant is not :nothing)
+  var text = "", expected = Map<Meant, (Text, List<Text>)>()
+  for i, name in named {
+    text.add("\"{name.spelling()}\",{i},7d,,5,\n")
+    expected.get_or_insert(name.meant, (unicode.trim(name.spelling()), [])).1.push("{i}")
+  }
+
+  expect rows(text).map(site => (site.name, site.tasks.map(task => task.name))) == expected.values()
+}
+
+test "a name is refused just when it's empty or a repeat, however it's typed" (
+  site: Typed,
+  task: Typed,
+) {
+  text = "{header}TX 1,TX 1,7d,,5,\n\"{site.spelling()}\",\"{task.spelling()}\",7d,,5,\n"
+  expect refusal(text) == match (site.meant, task.meant) {
+    (:nothing, _) => "3: {BadRow.no_transmitter.message}"
+    (_, :nothing) => "3: {BadRow.no_task.message}"
+    (:spaced, :spaced) => "3: {BadRow.repeated.message}"
+    else => "accepted"
+  }
+}
