@@ -6,7 +6,6 @@
 - **Can the new system count calendar months?** We assume so, unless the user says that it only counts days.
 - **What does a trip to the site cost?** Nothing, unless the user says. So by default a plan may add visits to spare a long task.
 - **What if a task has no last completion date?** Nobody can say that it isn't overdue, so it goes into the first visit.
-- **Are names that only look alike the same transmitter?** We assume not. `TX 1` with two spaces, a no-break space or an invisible character gets a plan of its own. They could be merged or refused instead.
 - **Should a row with too few cells be accepted?** We assume not, even for a line of nothing but spaces. It refuses the list, and later rows aren't checked.
 - **Are intervals of centuries used to mean "never"?** We assume not. They're planned, but the time grows with the longest interval: in days, 9,999 years take about a second for each transmitter.
 
@@ -18,11 +17,11 @@
 5. Every date in a plan is one that the cycle really reaches from its starting point, and none is before the start date.
 6. No task is lost: each one is in its own transmitter's plan, or is reported as one that can't be expressed.
 7. The plan file has each planned task once, with its own level, interval and starting point.
+8. Rows whose transmitter names differ only in case, white space and invisible characters, as README.md gives them, are in one plan. All other transmitters stay apart.
 
 ## Other rules
 - One bad row refuses the whole list, and nothing is written.
 - A last completion date after the start date is refused, and so is a task that's next due after the year 9999.
-- Names are compared without case or surrounding spaces. A transmitter can't have two tasks of one name.
 - Cells may be separated by commas, semicolons, tabs or bars, whichever the header's six columns are. Headings may be in any case, and other columns are ignored.
 - A quoted cell may have several lines. But it's refused if, without its quotes, it would make two or more whole rows, since stray quotes may be hiding tasks. So is a heading of several lines with no row under it.
 - `last_done` and `minutes` are ignored for a task that has no interval.

@@ -28,6 +28,8 @@ It's a CSV file in UTF-8, like [this one](examples/tasks.csv), with these six co
 | `minutes` | The labor for doing it once. |
 | `condition` | Any trigger other than the calendar, such as a reading or running hours. It's reported as one that can't be expressed. If the task has an interval too, it's planned by that. |
 
+Names are compared without case, surrounding spaces or the invisible characters U+00AD, U+200B, U+200E, U+200F, U+2060 and U+FEFF. Each run of white space, including tabs, line breaks and no-break spaces, then counts as one space. Nothing more is guessed, so `TX1`, `TX-1` and `TX 1` are three transmitters. A transmitter keeps its first spelling. A name with nothing left is refused, and so is a second task of the same name on one transmitter.
+
 ## Reading a plan
 The levels are those that take the least labor a year, and each task goes into the largest level that comes round often enough. The visits of a cycle are numbered from 1, and the last is the largest service. With levels of 1, 3 and 12 months, visits 3, 6 and 9 are level 2, and visit 12 is level 3. The plan starts with the visit and the date that bring the least work forward.
 

@@ -1,6 +1,6 @@
 // Gathers the rows of the task list by transmitter.
 import time { Date }
-import unicode
+import ./names
 import ./row { BadRow, Row }
 import ./task { Task, Transmitter }
 
@@ -25,7 +25,7 @@ pub spec fn has_name(transmitters: [Transmitter], name: Str) -> Bool {
   any transmitter in transmitters { key_of(transmitter.name) == key_of(name) }
 }
 
-pub spec fn key_of(name: Str) -> [u8] { unicode.name_key(name).bytes }
+pub spec fn key_of(name: Str) -> [u8] { names.key(name).bytes }
 
 pub spec fn rows_of(rows: [Row], key: [u8]) -> [Row] {
   rows.filter(row => key_of(row.transmitter) == key)
@@ -51,7 +51,7 @@ pub type Fleet {
   pub readonly rows: ProofOnly<List<Row>> = proof_only([]),
 }
   claim every row in @rows {
-    row.has_trigger() and @by_key.has(unicode.name_key(row.transmitter))
+    row.has_trigger() and @by_key.has(names.key(row.transmitter))
   }
   claim every key, transmitter in @by_key {
     key_of(transmitter.name) == key.bytes and is_made_of(transmitter, rows_of(@rows, key.bytes))
@@ -68,10 +68,10 @@ pub fn Fleet.is_empty(self) -> Bool { @by_key.is_empty() }
 pub fn Fleet.add(edit self, row: Row, start: Date) {
   claim if succeeds { @rows == old @rows + [row] }
 
-  if row.transmitter.is_empty() { fail BadRow.no_transmitter }
-  if row.task.is_empty() { fail BadRow.no_task }
-  key = unicode.name_key(row.transmitter)
-  if not @seen.add((key, unicode.name_key(row.task))) { fail BadRow.repeated }
+  (key, task_key) = (names.key(row.transmitter), names.key(row.task))
+  if key.is_empty() { fail BadRow.no_transmitter }
+  if task_key.is_empty() { fail BadRow.no_task }
+  if not @seen.add((key, task_key)) { fail BadRow.repeated }
   if not row.has_interval() and not row.has_condition() { fail BadRow.no_trigger }
   task: Task? = if row.has_interval() { row.to_task(start) } else { none }
 

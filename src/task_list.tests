@@ -1,4 +1,4 @@
-import ./helpers { date, span }
+import ./helpers { date, invisibles, spaces, span }
 import ./task { Condition, Task }
 
 const header = "transmitter,task,interval,last_done,minutes,condition\n"
@@ -210,15 +210,6 @@ test "a missing column is named, whatever the separator" {
   text = "transmitter,task,interval,last_done,minutes\n".replace(",", each(";", "\t", "|"))
   expect refusal(text) == "1: the header lacks condition"
 }
-
-const invisibles: [Char] = ['\u{ad}', '\u{200b}', '\u{200e}', '\u{200f}', '\u{2060}', '\u{feff}']
-
-// All of Unicode's white space.
-const spaces: [Char] = [
-  ' ', '\t', '\n', '\u{b}', '\u{c}', '\r', '\u{85}', '\u{a0}', '\u{1680}', '\u{2000}', '\u{2001}',
-  '\u{2002}', '\u{2003}', '\u{2004}', '\u{2005}', '\u{2006}', '\u{2007}', '\u{2008}', '\u{2009}',
-  '\u{200a}', '\u{2028}', '\u{2029}', '\u{202f}', '\u{205f}', '\u{3000}',
-]
 
 // No two of these are the same name.
 table Meant | written: Str {
