@@ -255,3 +255,52 @@ test "a task that looks like another, or a name that can't be seen, is refused" 
       == refused_with(["3: the transmitter has no name"])
   })
 }
+
+test "a line that looks empty is skipped" with scenarios {
+  rows = "{filter_row}   \n,,\nTX 1,Check belt,3 months,2026-12-10,30,\n, ,,,,,,,\n\t"
+  report = """
+    TX 1
+      Start on 2027-02-10 with visit 2 of 3 in the cycle.
+
+      Level  Every     First on    At visit
+      1      1 month   2027-02-10  2
+      2      3 months  2027-03-10  3
+
+      Task           In levels  First on    Was due
+      Change filter  1-2        2027-02-10  2027-02-10
+      Check belt     2          2027-03-10  2027-03-10
+
+      Extra labor: 0.00 hours a year (from 8.00 to 8.00)
+      Work brought forward: 0.00 hours, once
+
+    Total for 1 transmitter
+      Tasks planned: 2 (0 overdue, 0 shortened)
+      Conditions that can't be expressed: 0
+      Extra labor: 0.00 hours a year (from 8.00 to 8.00)
+      Work brought forward: 0.00 hours, once
+
+    """
+  with_tool(() => { expect run_on(rows) == CommandResult { stdout: report } })
+}
+
+test "a row of the wrong length is refused, and later rows are still checked" with scenarios {
+  wrong_length = "a row has a different number of cells than the header"
+  rows = "TX 1,Change filter,1 month,2027-01-10,30\n"
+    + "TX 1,Check belt,3 months,2026-12-10,30,worn,cracked\n"
+    + "TX 1,Clean cavity,1 year,2026-13-10,240,\n"
+  with_tool(() => {
+    expect run_on("{filter_row}   \nTX 1,Check belt,3 months,2026-12-10,30\n")
+      == refused_with(["4: {wrong_length}"])
+    expect run_on(rows) == refused_with([
+      "2: {wrong_length}",
+      "3: {wrong_length}",
+      "4: last_done should be a date like 2027-01-31, or empty if it isn't known",
+    ])
+  })
+}
+
+test "a row with only a zero-width character isn't skipped" with scenarios {
+  with_tool(() => {
+    expect run_on("{filter_row}\u{200b},,,,,\n") == refused_with(["3: the transmitter has no name"])
+  })
+}
