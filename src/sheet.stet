@@ -10,7 +10,14 @@ pub data Sheet { separator: csv.Separator, header: Line, lines: List<Line> }
 // The sheet has every cell of the text, and no others. It's split by the separator that gives the
 // header all its columns.
 pub spec fn Sheet.is_all_of(self, text: Str) -> Bool {
-  csv.table_of(csv.without_bom(text, true), @separator) == @table() and @header.names_every_column()
+  csv.table_of(csv.without_bom(text, true), @separator) == @table()
+    and @header.names_every_column()
+    and @has_whole_rows()
+}
+
+// No row has to be padded or cut to fit the header.
+pub spec fn Sheet.has_whole_rows(self) -> Bool {
+  every line in @lines { line.is_blank() or line.cells.size == @header.cells.size }
 }
 
 pub spec fn Line.names_every_column(self) -> Bool {
@@ -23,13 +30,13 @@ pub spec fn Sheet.table(self) -> [[[u8]]] { [@header.bytes()] + @lines.map(line 
 
 pub spec fn Line.bytes(self) -> [[u8]] { @cells.map(cell => cell.bytes) }
 
-// Only a line that's wholly blank is left out.
+// Only a line of nothing but white space is left out.
 pub spec fn Sheet.rows(self) -> [Row] {
   @lines.filter(line => not line.is_blank()).map(line => line.row_under(@header))
 }
 
 pub spec fn Line.is_blank(self) -> Bool {
-  every cell in @cells { cell.is_blank() }
+  every cell in @cells { every c in cell.chars.remaining() { c.is_space() } }
 }
 
 pub spec fn Line.row_under(self, header: Line) -> Row {

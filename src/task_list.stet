@@ -42,7 +42,7 @@ pub fn parse(text: Str, start: Date) -> List<Transmitter> {
       invariant so_far.separator == separator and so_far.header.names_every_column()
       invariant whole == so_far.table() + csv.table_of(reader.remaining(), separator)
       invariant so_far.lines.size + reader.remaining().size <= text.size
-      invariant if problems.is_empty() { found.rows == so_far.rows() }
+      invariant if problems.is_empty() { found.rows == so_far.rows() and so_far.has_whole_rows() }
 
       spec so_far = Sheet { ..so_far, lines: so_far.lines + [Line { cells: reader.row }] }
       if reader.row.all(value => value.is_blank()) { continue }

@@ -277,3 +277,71 @@ test "a name is refused just when it's empty or a repeat, however it's typed" (
     else => "accepted"
   }
 }
+
+type Width = Int where 1 <= it <= 9
+
+// Most of these look like white space, but none is.
+table Mark    | written: Str | is_a_name: Bool {
+  letter      | "x"          | true
+  null        | "\u{0}"      | true
+  non_joiner  | "\u{200c}"   | true
+  soft_hyphen | "\u{ad}"     | false
+  zero_width  | "\u{200b}"   | false
+  word_joiner | "\u{2060}"   | false
+  byte_order  | "\u{feff}"   | false
+}
+
+type Shape =
+  | good
+  | wrapped
+  | blank(Width, space: u8)
+  | resized(Width)
+  | one_mark(Width, at: u8, mark: Mark)
+  | bad_minutes
+
+fn Shape.cells(self, task: Str) -> List<Text> {
+  match self {
+    :good => ["N", task, "7d", "", "5", ""]
+    :wrapped => ["N", task, "7d", "", "5", "hot\nor worn"]
+    :bad_minutes => ["N", task, "7d", "", "0", ""]
+    :blank(width, space) => List.filled_by(width, i => pick(spaces, space).repeat((i + space) % 3))
+    :resized(width) => copy (Shape.good.cells(task) + ["", "", ""])[..width]
+    :one_mark(width, at, mark) =>
+      List.filled_by(width, i => if i == Int(at) % width { mark.written } else { " " })
+  }
+}
+
+fn Shape.mistake(self) -> Text? {
+  match self {
+    :good | :wrapped | :blank(_, _) | :resized(6) => none
+    :bad_minutes => BadRow.minutes.message
+    :one_mark(6, at, mark) if at % 6 == 0 and mark.is_a_name => BadRow.no_task.message
+    :one_mark(6, _, _) => BadRow.no_transmitter.message
+    :resized(_) | :one_mark(_, _, _) => "a row has a different number of cells than the header"
+  }
+}
+
+test "blank rows are skipped, and every other is read or named by its line" (shapes: List<Shape>) {
+  separator: csv.Separator = each(',', ';', '\t', '|')
+  ending = each(csv.LineEnding.all)
+  var text = header.replace(",", "{Char(separator)}")
+  var tasks = List<Text>(), mistakes = List<Text>()
+  for i, shape in shapes {
+    if shape.mistake() is some(message) {
+      mistakes.push("{text.count("\n") + 1}: {message}")
+    } else if shape is not :blank(_, _) {
+      tasks.push("{i}")
+    }
+
+    var writer = csv.Writer.for_programs(separator, line_ending: ending)
+    writer.write_row(shape.cells("{i}"))
+    text.add(writer.take_text())
+  }
+
+  if mistakes.is_empty() {
+    found = parse(text, date("2027-02-01"))
+    expect found.flat_map(site => site.tasks).map(task => task.name) == tasks
+  } else {
+    expect refusal(text) == mistakes.join("; ")
+  }
+}
