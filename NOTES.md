@@ -6,7 +6,7 @@
 - **Can the new system count calendar months?** We assume so, unless the user says that it only counts days.
 - **What does a trip to the site cost?** Nothing, unless the user says. So by default a plan may add visits to spare a long task.
 - **What if a task has no last completion date?** Nobody can say that it isn't overdue, so it goes into the first visit.
-- **Should a row with too few cells be accepted?** We assume not, even for a line of nothing but spaces. It refuses the list, and later rows aren't checked.
+- **Is a row of nothing but invisible characters blank?** We assume not, since U+200B and the like aren't white space. It refuses the list, with its line number.
 - **Are intervals of centuries used to mean "never"?** We assume not. They're planned, but the time grows with the longest interval: in days, 9,999 years take about a second for each transmitter.
 
 ## Rules that must always hold
@@ -18,9 +18,10 @@
 6. No task is lost: each one is in its own transmitter's plan, or is reported as one that can't be expressed.
 7. The plan file has each planned task once, with its own level, interval and starting point.
 8. Rows whose transmitter names differ only in case, white space and invisible characters, as README.md gives them, are in one plan. All other transmitters stay apart.
+9. A row that has anything but white space in it is never skipped. It's planned or reported, or the list is refused.
 
 ## Other rules
-- One bad row refuses the whole list, and nothing is written.
+- One bad row refuses the whole list, and nothing is written. Every bad row is named, in line order, but broken quoting or a CR with no LF outside quotes stops the reading.
 - A last completion date after the start date is refused, and so is a task that's next due after the year 9999.
 - Cells may be separated by commas, semicolons, tabs or bars, whichever the header's six columns are. Headings may be in any case, and other columns are ignored.
 - A quoted cell may have several lines. But it's refused if, without its quotes, it would make two or more whole rows, since stray quotes may be hiding tasks. So is a heading of several lines with no row under it.

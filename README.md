@@ -28,6 +28,8 @@ It's a CSV file in UTF-8, like [this one](examples/tasks.csv), with these six co
 | `minutes` | The labor for doing it once. |
 | `condition` | Any trigger other than the calendar, such as a reading or running hours. It's reported as one that can't be expressed. If the task has an interval too, it's planned by that. |
 
+After the header, a row whose cells are all empty or white space is skipped, however many it has, but it still counts in line numbers. Any other row needs as many cells as the header, and is never padded.
+
 Names are compared without case, surrounding spaces or the invisible characters U+00AD, U+200B, U+200E, U+200F, U+2060 and U+FEFF. Each run of white space, including tabs, line breaks and no-break spaces, then counts as one space. Nothing more is guessed, so `TX1`, `TX-1` and `TX 1` are three transmitters. A transmitter keeps its first spelling. A name with nothing left is refused, and so is a second task of the same name on one transmitter.
 
 ## Reading a plan
@@ -41,7 +43,7 @@ The plan file has a row for each task that has an interval. `start_date`, `start
 These hold for every list that's accepted, from the text that's read to the plan file that's saved. [src/main.stet](src/main.stet) joins the parts, with the options that were given.
 
 **Reading the list** ([sheet](src/sheet.stet), [fleet](src/fleet.stet), [row](src/row.stet))
-- Every row that isn't blank becomes a task, a condition or both, of the one transmitter that it names. A transmitter has nothing but what its own rows say.
+- Every row that has anything but white space in its cells has as many cells as the header, and becomes a task, a condition or both, of the one transmitter that it names. A transmitter has nothing but what its own rows say.
 - A task is due one interval after it was last done, or has no due date if that cell is empty.
 
 **Each plan** ([promises](src/promises.stet), which count dates by their own [calendar](src/calendar.stet))
@@ -61,7 +63,7 @@ These hold for every list that's accepted, from the text that's read to the plan
 ### Where the proofs stop
 - They take as given how an interval such as `2 weeks` is read, which spaces are trimmed and which names count as the same. Those are only tested.
 - A row is what CSV makes of the text. That stray quotes can't hide tasks inside another row's cell is only tested, for rows that have all their cells.
-- They don't say that a good list is accepted, or which bad rows are refused. That's only tested.
+- They don't say that a good list is accepted, blank rows and all, or which bad rows are refused and named. That's only tested.
 - The report is proved to be made from the same plans and conditions, and printed whole. What it says is only tested, against the plans and a model of the labor. That includes the list of conditions that can't be expressed.
 - That the levels and the starting point are the cheapest is only tested, against searches of every choice, on small inputs.
 - Reading the command line, the exit codes, and that a transmitter's name keeps its first spelling are only tested.

@@ -16,6 +16,7 @@ pub data Row {
 }
 
 pub table BadRow   | message: Str {
+  wrong_length     | "a row has a different number of cells than the header"
   stray_quote      | "a quoted cell seems to hold other rows, so remove the stray quote or the cell's line breaks"
   no_transmitter   | "the transmitter has no name"
   no_task          | "the task has no name"

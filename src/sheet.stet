@@ -36,7 +36,9 @@ pub spec fn Sheet.rows(self) -> [Row] {
 }
 
 pub spec fn Line.is_blank(self) -> Bool {
-  every cell in @cells { every c in cell.chars.remaining() { c.is_space() } }
+  every cell in @cells {
+    every c in cell.chars.remaining() { c.is_space() }
+  }
 }
 
 pub spec fn Line.row_under(self, header: Line) -> Row {

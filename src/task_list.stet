@@ -31,12 +31,16 @@ pub fn parse(text: Str, start: Date) -> List<Transmitter> {
   spec whole = csv.table_of(csv.without_bom(text, true), separator)
   spec var so_far = Sheet { separator, header: Line { cells: [] }, lines: [] }
   {
-    var reader = csv.named_reader(text, separator)
-    proof csv.table_splits_at_first_record(reader.names, csv.without_bom(text, true), separator)
-    spec so_far = Sheet { separator, header: Line { cells: reader.names }, lines: [] }
-    (header_line, is_header_wrapped) = (reader.line, reader.names.any(name => name.has('\n')))
-    if hides_rows(reader.names, separator) { problems.push(problem_at(header_line, :stray_quote)) }
-    name_columns(edit reader)
+    var header = csv.named_reader(text, separator)
+    proof csv.table_splits_at_first_record(header.names, csv.without_bom(text, true), separator)
+    spec so_far = Sheet { separator, header: Line { cells: header.names }, lines: [] }
+    is_header_wrapped = header.names.any(name => name.has('\n'))
+    if hides_rows(header.names, separator) { problems.push(problem_at(header.line, :stray_quote)) }
+    name_columns(edit header)
+
+    // A named reader can't get past a row of the wrong length, so a plain one reads the rows.
+    var reader = csv.reader(text, separator)
+    _ = reader.next()  // This is the header again.
     while reader.next() {
       invariant not reader.is_exact() and reader.separator_byte() == separator
       invariant so_far.separator == separator and so_far.header.names_every_column()
@@ -45,20 +49,25 @@ pub fn parse(text: Str, start: Date) -> List<Transmitter> {
       invariant if problems.is_empty() { found.rows == so_far.rows() and so_far.has_whole_rows() }
 
       spec so_far = Sheet { ..so_far, lines: so_far.lines + [Line { cells: reader.row }] }
-      if reader.row.all(value => value.is_blank()) { continue }
+      if reader.row.all(value => is_white_space(value)) { continue }
+      if reader.row.size != header.names.size {
+        problems.push(problem_at(reader.line, :wrong_length))
+        continue
+      }
+
       if hides_rows(reader.row, separator) {
         problems.push(problem_at(reader.line, :stray_quote))
         continue
       }
 
-      found.add(current_row(reader, proof_only(so_far.header)), start) catch bad {
+      found.add(row_of(reader.row, header.names, proof_only(so_far.header)), start) catch bad {
         problems.push(problem_at(reader.line, bad))
       }
     }
 
     // If a heading has taken in every row, the header has no true width for `hides_rows` to go by.
     if is_header_wrapped and found.is_empty() and problems.is_empty() {
-      problems.push(problem_at(header_line, :stray_quote))
+      problems.push(problem_at(header.line, :stray_quote))
     }
   } catch csv.ParseError(e) {
     problems.push(Problem { line: e.line, message: "{e.kind.message()}" })
@@ -70,6 +79,9 @@ pub fn parse(text: Str, start: Date) -> List<Transmitter> {
 }
 
 fn problem_at(line: Size, bad: BadRow) -> Problem { Problem { line, message: bad.message } }
+
+// `is_blank` won't do, since it lets zero-width characters through.
+fn is_white_space(value: Str) -> Bool { value.chars.all(c => c.is_space()) }
 
 // Two stray quotes, such as ditto or inch marks, are valid CSV, and make one cell of all the rows
 // between them. Without them, that cell's first line would finish a row, and a later one begin one.
@@ -108,10 +120,6 @@ fn name_columns(edit reader: csv.Reader) {
       and Line { cells: old reader.names }.names_every_column()
   }
 
-  claim reader.remaining() == (old reader).remaining()
-    and reader.is_exact() == (old reader).is_exact()
-    and reader.separator_byte() == (old reader).separator_byte()
-
   reader.rename_columns(column_name)
   missing = missing_columns(reader.names)
   if not missing.is_empty() {
@@ -120,20 +128,21 @@ fn name_columns(edit reader: csv.Reader) {
   }
 }
 
-fn current_row(reader: csv.Reader, header: ProofOnly<Line>) -> Row {
-  proved require reader.names == header.column_names()
-  claim result == Line { cells: reader.row }.row_under(header)
+fn row_of(cells: [Text], columns: [Text], header: ProofOnly<Line>) -> Row {
+  proved require columns == header.column_names() and cells.size == columns.size
+  claim result == Line { cells }.row_under(header)
 
   Row {
-    transmitter: cell(reader, :transmitter),
-    task: cell(reader, :task),
-    interval: cell(reader, :interval),
-    last_done: cell(reader, :last_done),
-    minutes: cell(reader, :minutes),
-    condition: cell(reader, :condition),
+    transmitter: cell(cells, columns, :transmitter),
+    task: cell(cells, columns, :task),
+    interval: cell(cells, columns, :interval),
+    last_done: cell(cells, columns, :last_done),
+    minutes: cell(cells, columns, :minutes),
+    condition: cell(cells, columns, :condition),
   }
 }
 
-fn cell(reader: csv.Reader, column: Column) -> Str {
-  unicode.trim(reader.get(column.name) else panic("the header has every column"))
+fn cell(cells: [Text], columns: [Text], column: Column) -> Str {
+  at = columns.find_where(name => name == column.name) else panic("the header has every column")
+  unicode.trim(cells[at])
 }

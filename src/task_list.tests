@@ -49,6 +49,7 @@ test "a second column of one name isn't ignored" {
 }
 
 table example_of(bad: BadRow) -> Str {
+  :wrong_length     => "N,Pump,7d,,5"
   :stray_quote      => "N,Pump,7d,,5,\"\nN,Belt,7d,,5,\""
   :no_transmitter   => " ,Pump,7d,,5,"
   :no_task          => "N,,7d,,5,"
