@@ -304,3 +304,46 @@ test "a row with only a zero-width character isn't skipped" with scenarios {
     expect run_on("{filter_row}\u{200b},,,,,\n") == refused_with(["3: the transmitter has no name"])
   })
 }
+
+test "a wrapped cell is shown on one line, and saved as it was typed" with scenarios {
+  list = "{header.trim()}\r\n"
+    + "\"Ridge\nFM\",\"Inspect\nfeeder\",1 year,2026-06-10,120,\"VSWR over 1.3\r\nor arcing\"\r\n"
+    + "Ridge FM,Change filter,5 months,2027-01-10,30,\"pressure drop\tover 120 Pa\"\r\n"
+  report = """
+    Ridge FM
+      Start on 2027-06-10 with visit 3 of 3 in the cycle.
+
+      Level  Every      First on    At visit
+      1      4 months   2027-06-10  3
+      2      12 months  2027-06-10  3
+
+      Task            In levels  First on    Was due
+      Change filter   1-2        2027-06-10  2027-06-10
+      Inspect feeder  2          2027-06-10  2027-06-10
+
+      Shortened      From      To        Extra hours a year
+      Change filter  5 months  4 months                0.30
+
+      Extra labor: 0.30 hours a year (from 3.20 to 3.50)
+      Work brought forward: 0.00 hours, once
+
+      Can't be expressed  Condition                  In the plan
+      Inspect feeder      VSWR over 1.3 or arcing    by its interval only
+      Change filter       pressure drop over 120 Pa  by its interval only
+
+    Total for 1 transmitter
+      Tasks planned: 2 (0 overdue, 1 shortened)
+      Conditions that can't be expressed: 2
+      Extra labor: 0.30 hours a year (from 3.20 to 3.50)
+      Work brought forward: 0.00 hours, once
+
+    """
+  with_tool(() => {
+    write_file("tasks.csv", list)
+    expect run_command(save_example) == CommandResult { stdout: report }
+    saved = read_file("plan.csv") else panic("the plan was saved")
+    expect saved.ends_with(
+      "\n\"Ridge\nFM\",2027-06-10,3,3,2,12,months,2027-06-10,\"Inspect\nfeeder\",120\n"
+    )
+  })
+}
