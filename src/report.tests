@@ -162,3 +162,45 @@ test "the labor and the totals agree with a plain model" (sites: Sites) {
   expect lines[1] == "Conditions that can't be expressed: {sites.sum(site => site.conditions.size)}"
   expect_hours(lines, total)
 }
+
+table Piece      | typed: Str | shown: Str {
+  letter         | "a"        | "a"
+  wide           | "塔"       | "塔"
+  space          | " "        | " "
+  no_break       | "\u{a0}"   | "\u{a0}"
+  tab            | "\t"       | " "
+  lf             | "\n"       | " "
+  cr             | "\r"       | " "
+  crlf           | "\r\n"     | " "
+  escape         | "\u{1b}"   | "\u{fffd}"
+  form_feed      | "\u{c}"    | "\u{fffd}"
+  next_line      | "\u{85}"   | "\u{fffd}"
+  line_separator | "\u{2028}" | "\u{fffd}"
+}
+
+// The words go in every place that a report has for a name or a condition.
+fn report_with(words: Str) -> Text {
+  tasks = ["30d", "50d"].map(interval => Task {
+    name: "({words}) {interval}",
+    interval: span(interval),
+    due: none,
+    minutes: 5,
+  })
+
+  conditions = [Condition { task: "({words})", trigger: "({words})", has_interval: false }]
+  terms = Terms { start: date("2027-02-01"), max_levels: 1 }
+  text([conversion.convert(Transmitter { name: "({words})", tasks, conditions }, terms)], terms)
+}
+
+test "tabs and line breaks show as spaces, with the columns in line" (pieces: List<Piece>) {
+  var typed = "", shown = ""
+  for piece in pieces {
+    finishes_a_crlf = piece is :lf and typed.ends_with("\r")
+    if not finishes_a_crlf { shown.add(piece.shown) }
+    typed.add(piece.typed)
+  }
+
+  report = report_with(typed)
+  expect report == report_with(shown)
+  expect report.count("({shown})") == 6
+}
