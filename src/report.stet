@@ -52,7 +52,7 @@ fn level_table(made: Plan) -> Text {
     ])
   }
 
-  unicode.format_table(rows, [])
+  in_columns(rows)
 }
 
 fn task_table(made: Plan, start: Date) -> Text {
@@ -68,7 +68,7 @@ fn task_table(made: Plan, start: Date) -> Text {
     ])
   }
 
-  unicode.format_table(rows, [])
+  in_columns(rows)
 }
 
 fn due_text(task: Task, start: Date) -> Text {
@@ -89,7 +89,7 @@ fn shortened_table(made: Plan, start: Date) -> Text {
     rows.push([placed.task.name, "{placed.task.interval}", "{service.interval}", hours(extra)])
   }
 
-  unicode.format_table(rows, [:left, :left, :left, :right])
+  in_columns(rows, [:left, :left, :left, :right])
 }
 
 fn condition_table(conditions: [Condition]) -> Text {
@@ -99,7 +99,7 @@ fn condition_table(conditions: [Condition]) -> Text {
     rows.push([condition.task, condition.trigger, planned])
   }
 
-  unicode.format_table(rows, [])
+  in_columns(rows)
 }
 
 fn labor_lines(labor: Labor) -> Text {
@@ -133,5 +133,21 @@ fn hours(amount: F64) -> Text { amount.to_fixed(2) }
 // Indents the parts under the title, with blank lines between them.
 fn section(title: Str, parts: [Text]) -> Text {
   indented = parts.map(part => part.lines().map(line => "  {line}\n").join(""))
-  "{printf.replace_control_chars(title)}\n{indented.join("\n")}"
+  "{printf.replace_control_chars(on_one_line(title))}\n{indented.join("\n")}"
+}
+
+fn in_columns(take rows: List<List<Text>>, alignments: [unicode.Align] = []) -> Text {
+  for edit row in rows {
+    for edit cell in row { cell = on_one_line(cell) }
+  }
+
+  unicode.format_table(rows, alignments)
+}
+
+const breaks = ascii_set("\t\r\n")
+
+// Each tab or line break becomes a space. Like other control characters, it would show as U+FFFD.
+fn on_one_line(take typed: Text) -> Text {
+  if typed.find_in(breaks) is none { return typed }
+  typed.replace("\r\n", " ").split_in(breaks).list().join(" ")
 }
