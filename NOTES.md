@@ -1,13 +1,7 @@
 # Notes
 
 ## Open questions about the spec
-- **How many levels are "a few"?** At most four, unless the user says otherwise.
-- **Can the new system add a one-off task to a visit?** We assume not. So an overdue task makes the first visit a service of its own level or a larger one.
-- **Can the new system count calendar months?** We assume so, unless the user says that it only counts days.
-- **What does a trip to the site cost?** Nothing, unless the user says. So by default a plan may add visits to spare a long task.
-- **What if a task has no last completion date?** Nobody can say that it isn't overdue, so it goes into the first visit.
 - **Is a row of nothing but invisible characters blank?** We assume not, since U+200B and the like aren't white space. It refuses the list, with its line number.
-- **Are intervals of centuries used to mean "never"?** We assume not. They're planned, but the time grows with the longest interval: in days, 9,999 years take about a second for each transmitter.
 
 ## Rules that must always hold
 1. No task's interval gets longer, between any two of its visits. So a plan in months keeps to the 1st to the 28th.
@@ -26,6 +20,8 @@
 - Cells may be separated by commas, semicolons, tabs or bars, whichever the header's six columns are. Headings may be in any case, and other columns are ignored.
 - A quoted cell may have several lines. But it's refused if, without its quotes, it would make two or more whole rows, since stray quotes may be hiding tasks. So is a heading of several lines with no row under it.
 - `last_done` and `minutes` are ignored for a task that has no interval.
+- The new system can't add a one-off task to a visit. So an overdue task makes the first visit a service of its own level or a larger one.
+- An interval of centuries doesn't mean "never", and is planned like any other. The time grows with the longest interval: in days, 9,999 years take about a second for each transmitter.
 - A month after January 31 is the last day of February.
 - If the start date is after the 28th and a task is due by the end of that month, its transmitter is planned in days, and the report says why.
 - The levels don't depend on what's due, apart from that choice of days. Of equally cheap levels, those with fewer visits win, and of equally cheap starting points, the lowest visit number.

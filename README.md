@@ -39,7 +39,7 @@ A transmitter whose intervals are all in months or years is planned in calendar 
 
 The plan file has a row for each task that has an interval. `start_date`, `start_visit` and `cycle_length` belong to its transmitter. `level` is the smallest service that includes it, and `interval`, `unit` and `first_date` are that level's. Conditions are only in the report.
 
-In the report, each tab or line break in a name or a condition shows as one space. The plan file keeps names as typed.
+In the report, each tab or line break in a name or a condition shows as one space. The plan file keeps names as typed, since the new system must match them. **So if you open it in a spreadsheet, a name that starts with `=` may be run as a formula.**
 
 ## What's proved
 These hold for every list that's accepted, from the text that's read to the plan file that's saved. [src/main.stet](src/main.stet) joins the parts, with the options that were given.
