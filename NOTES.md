@@ -11,7 +11,7 @@
 5. Every date in a plan is one that the cycle really reaches from its starting point, and none is before the start date.
 6. No task is lost: each one is in its own transmitter's plan, or is reported as one that can't be expressed.
 7. The plan file has each planned task once, with its own level, interval and starting point.
-8. Rows whose transmitter names differ only in case, white space and invisible characters, as README.md gives them, are in one plan. All other transmitters stay apart.
+8. Rows whose transmitter names differ only in the ways that README.md gives are in one plan. All other transmitters stay apart.
 9. A row that has anything but white space in it is never skipped. It's planned or reported, or the list is refused.
 
 ## Other rules

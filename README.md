@@ -30,7 +30,7 @@ It's a CSV file in UTF-8, like [this one](examples/tasks.csv), with these six co
 
 After the header, a row whose cells are all empty or white space is skipped, however many it has, but it still counts in line numbers. Any other row needs as many cells as the header, and is never padded.
 
-Names are compared without case, surrounding spaces or the invisible characters U+00AD, U+200B, U+200E, U+200F, U+2060 and U+FEFF. Each run of white space, including tabs, line breaks and no-break spaces, then counts as one space. Nothing more is guessed, so `TX1`, `TX-1` and `TX 1` are three transmitters. A transmitter keeps its first spelling. A name with nothing left is refused, and so is a second task of the same name on one transmitter.
+Names are compared without case, surrounding spaces or the invisible characters U+00AD, U+200B, U+200E, U+200F, U+2060 and U+FEFF. Each run of white space, including tabs, line breaks and no-break spaces, then counts as one space, and an accented letter is the same whether it's stored as one character or two. Nothing more is guessed, so `TX1`, `TX-1` and `TX 1` are three transmitters. A transmitter keeps its first spelling. A name with nothing left is refused, and so is a second task of the same name on one transmitter.
 
 ## Reading a plan
 The levels are those that take the least labor a year, and each task goes into the largest level that comes round often enough. The visits of a cycle are numbered from 1, and the last is the largest service. With levels of 1, 3 and 12 months, visits 3, 6 and 9 are level 2, and visit 12 is level 3. The plan starts with the visit and the date that bring the least work forward.
