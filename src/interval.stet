@@ -61,11 +61,21 @@ pub fn Interval.safe_days(self) -> Count {
   }
 }
 
-// Returns the longest that a level can be, in its own unit, to stand in for this interval.
-pub fn Interval.limit_in(self, unit: Unit) -> Count {
-  require unit is :days or @unit is :months
+// The days in the longest run of 0 to 11 calendar months.
+const longest_months = [0, 31, 62, 92, 123, 153, 184, 215, 245, 276, 306, 337]
 
-  if unit is :days { @safe_days() } else { @count }
+// Returns a number of months that's never longer than this interval, whichever date it begins on.
+fn Interval.safe_months(self) -> Size {
+  if @unit is :months { return @count }
+  months =
+    longest_months.find_last_where(days => days <= @count % 366) else panic("0 months always fit")
+  @count / 366 * 12 + months
+}
+
+// Returns the longest that a level can be, in its own unit, to stand in for this interval. That's 0
+// months for 30 days or fewer.
+pub fn Interval.limit_in(self, unit: Unit) -> Size {
+  if unit is :days { @safe_days() } else { @safe_months() }
 }
 
 pub fn Interval.times_a_year(self) -> F64 {

@@ -45,3 +45,22 @@ test "months count as the fewest days that they ever last" {
 
   expect lengths.min() == interval.safe_days()
 }
+
+test "levels of 1, 3 and 12 months need 31, 92 and 366 days" {
+  limits = [30, 31, 91, 92, 365, 366, 396, 397, 1463, 1464, 3_652_424].map(days => {
+    span("{days}d").limit_in(:months)
+  })
+
+  expect limits == [0, 1, 2, 3, 11, 12, 12, 13, 47, 48, 119_751]
+}
+
+test "a level's months count as 366 days a year, and the longest run of the rest" {
+  (years, months) = (each(0, 1, 5), each(1..12))
+  lengths = date("2027-01-01")
+    .through(date("2028-12-31"))
+    .filter_map(done => { time.days_between(done, try done.plus_months(months)) })
+
+  needed = years * 366 + (lengths.max() else panic("there are some dates"))
+  expect span("{needed}d").limit_in(:months) == years * 12 + months
+  expect span("{needed - 1}d").limit_in(:months) == years * 12 + months - 1
+}
