@@ -17,6 +17,16 @@ pub type Levels { pub readonly intervals: List<Count> }
     @intervals[i] > @intervals[i - 1] and @intervals[i] % @intervals[i - 1] == 0
   }
 
+pub fn Levels.new(smallest: Count) -> Levels { Levels { intervals: [smallest] } }
+
+// Adds a largest level, or returns false if it isn't a longer, whole multiple of the one below.
+pub fn Levels.add(edit self, interval: Count) -> Bool {
+  below = @intervals[@intervals.size - 1]
+  if interval <= below or interval % below != 0 { return false }
+  @intervals.push(interval)
+  true
+}
+
 // Returns the largest service that comes round at least once in every `interval`.
 pub fn Levels.level_for(self, interval: Count) -> Size {
   require @intervals[0] <= interval
