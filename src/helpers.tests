@@ -1,11 +1,16 @@
 // Short ways for tests to write their values.
 import time { Date }
+import ./given { GivenLevels }
 import ./interval { Count, Interval }
 import ./levels { Levels, Work }
 
 pub fn date(text: Str) -> Date { Date.parse(text) else panic("not a date") }
 
 pub fn span(text: Str) -> Interval { Interval.parse(text) else panic("not an interval") }
+
+pub fn given_levels(list: Str) -> GivenLevels {
+  given.parse(list, Int.max_value(), true) catch _ { panic("not a list of levels") }
+}
 
 // The intervals have to nest already.
 pub fn levels_of(intervals: [Count]) -> Levels {

@@ -42,6 +42,18 @@ pub spec fn Levels.is_level_for(self, level: Int, interval: Int) -> Bool {
     and (level == @intervals.size - 1 or interval < @intervals[level + 1])
 }
 
+// Returns just the levels that have some work of their own, so that no visit is empty.
+pub fn Levels.used_by(self, work: [Work]) -> Levels {
+  require work.size >= 1, every item in work { @intervals[0] <= item.interval }
+
+  var intervals = List<Count>()
+  for level, interval in @intervals {
+    if work.any(item => @level_for(item.interval) == level) { intervals.push(interval) }
+  }
+
+  Levels { intervals }
+}
+
 // Returns the levels that take the least labor in the long run. Of equally good ones, it returns
 // those with the fewest visits.
 pub fn choose(work: [Work], max_levels: LevelLimit) -> Levels {

@@ -3,14 +3,16 @@ import time { Date }
 import ./calendar
 import ./cycle
 import ./entry { Entry, Need }
+import ./given { GivenLevels }
 import ./interval { Interval, Unit }
 import ./levels { LevelLimit, Levels, Work }
 import ./promises
 import ./slots
 import ./task { Task }
 
-// `first_visit` is the number, in the cycle, of the visit on `first_date`.
-pub data Service { interval: Interval, first_visit: Size, first_date: Date }
+// `number` is what the crews call this level. `first_visit` is the number, in the cycle, of the
+// visit on `first_date`.
+pub data Service { number: Size, interval: Interval, first_visit: Size, first_date: Date }
 
 // The task is part of the service at `level`, and of every larger one.
 pub data Placement { task: Task, level: Size }
@@ -26,12 +28,25 @@ pub data Terms {
   max_levels: LevelLimit,
   has_months: Bool = true,
   visit_minutes: VisitMinutes = 0,  // Each visit takes this long, on top of its tasks.
+  given: GivenLevels? = none,       // Without these, each transmitter's levels are chosen for it.
+}
+  where given is not some(own)
+    or (own.nested.intervals.size <= max_levels and (has_months or own.unit is :days))
+
+pub fn Terms.has_level_for(self, task: Task) -> Bool {
+  @given is not some(own) or own.nested.intervals[0] <= task.interval.limit_in(own.unit)
+}
+
+// Chosen levels can fall back on days, but given ones can't.
+pub fn Terms.starts_in_time_for(self, task: Task) -> Bool {
+  @given is not some(own) or own.unit is :days or can_start_in_months(task, @start)
 }
 
 pub fn make(tasks: [Task], terms: Terms) -> Plan {
   require tasks.size >= 1
+  require every task in tasks { terms.has_level_for(task) and terms.starts_in_time_for(task) }
 
-  // There is a plan for any tasks, so the promises below are never kept by giving up.
+  // There is a plan for any such tasks, so the promises below are never kept by giving up.
   claim never panics
   claim terminates
   claim promises.places_every_task(result, tasks)
@@ -47,13 +62,8 @@ pub fn make(tasks: [Task], terms: Terms) -> Plan {
   claim promises.never_leaves_a_task_waiting(result) by { every_task_comes_round_in_time(result) }
 
   start = terms.start
-  unit: Unit = if terms.has_months and tasks.all(task => suits_months(task, start)) {
-    :months
-  } else {
-    :days
-  }
-
-  nested = levels.choose(work_of(tasks, unit, terms.visit_minutes), terms.max_levels)
+  unit = unit_for(tasks, terms)
+  nested = levels_for(tasks, unit, terms)
   prove every task in tasks { nested.intervals[0] <= task.interval.limit_in(unit) }
   placements = tasks.map(task => place(task, nested, unit))
 
@@ -69,7 +79,9 @@ pub fn make(tasks: [Task], terms: Terms) -> Plan {
   prove every count in nested.intervals { unit is :days or count <= interval.max_months }
   carried = needs(placements, nested.intervals.size, unit, start, terms.visit_minutes)
   first = entry.choose(nested, unit, carried, slots.on_or_after(start, unit))
-  services = List.filled_by(nested.intervals.size, level => service_at(nested, unit, level, first))
+  services = List.filled_by(nested.intervals.size, level => {
+    service_at(nested, unit, level, number_of(nested, level, terms), first)
+  })
 
   prove every placed in placements {
     services[placed.level].first_date <= placed.task.deadline(start)
@@ -90,16 +102,42 @@ pub fn make(tasks: [Task], terms: Terms) -> Plan {
   Plan { services, placements, cycle_length: cycle.length(nested) }
 }
 
+fn unit_for(tasks: [Task], terms: Terms) -> Unit {
+  if terms.given is some(own) { return own.unit }
+  if terms.has_months and tasks.all(task => suits_months(task, terms.start)) {
+    :months
+  } else {
+    :days
+  }
+}
+
+fn suits_months(task: Task, start: Date) -> Bool {
+  task.interval.unit is :months and can_start_in_months(task, start)
+}
+
 // A plan in months has no visit after the 28th, so it may have no slot for a task that's due at
 // once.
-fn suits_months(task: Task, start: Date) -> Bool {
-  task.interval.unit is :months
-    and slots.on_or_after(start, :months) <= slots.on_or_before(task.deadline(start), :months)
+fn can_start_in_months(task: Task, start: Date) -> Bool {
+  slots.on_or_after(start, :months) <= slots.on_or_before(task.deadline(start), :months)
+}
+
+fn levels_for(tasks: [Task], unit: Unit, terms: Terms) -> Levels {
+  work = work_of(tasks, unit, terms.visit_minutes)
+  if terms.given is some(own) {
+    own.nested.used_by(work)
+  } else {
+    levels.choose(work, terms.max_levels)
+  }
+}
+
+// A given level keeps its number, even on a transmitter that has no use for the ones below it.
+fn number_of(nested: Levels, level: Size, terms: Terms) -> Size {
+  1 + if terms.given is some(own) { own.nested.level_for(nested.intervals[level]) } else { level }
 }
 
 // Making the visit is one more piece of work in the smallest service.
 fn work_of(tasks: [Task], unit: Unit, visit_minutes: VisitMinutes) -> List<Work> {
-  require tasks.size >= 1, every task in tasks { unit is :days or task.interval.unit is :months }
+  require tasks.size >= 1, every task in tasks { task.interval.limit_in(unit) >= 1 }
   claim never panics
   claim result.size >= tasks.size
     and every i, task in tasks { result[i].interval == task.interval.limit_in(unit) }
@@ -130,7 +168,7 @@ fn place(task: Task, nested: Levels, unit: Unit) -> Placement {
   Placement { task, level }
 }
 
-fn service_at(nested: Levels, unit: Unit, level: Size, first: Entry) -> Service {
+fn service_at(nested: Levels, unit: Unit, level: Size, number: Size, first: Entry) -> Service {
   require level < nested.intervals.size
   claim result.interval.count == nested.intervals[level] and result.interval.unit == unit
   claim result.first_visit >= first.visit and cycle.comes_round(nested, level, result.first_visit)
@@ -161,6 +199,7 @@ fn service_at(nested: Levels, unit: Unit, level: Size, first: Entry) -> Service 
   }
 
   Service {
+    number,
     interval: Interval { count: nested.intervals[level], unit },
     first_visit: first.visit + cycle.visits_until(nested, level, first.visit),
     first_date: slots.date_of(first.slot + entry.delay(nested, unit, level, first.visit), unit),

@@ -1,4 +1,4 @@
-import ./helpers { date, span }
+import ./helpers { date, given_levels, span }
 
 fn due_on(interval: Str, due: Str) -> Task {
   Task { name: interval, interval: span(interval), due: Date.parse(due), minutes: 60 }
@@ -40,6 +40,24 @@ test "a plan in months has no visit after the 28th" {
     == "visit 1/1: 3 months from 2027-02-01"
   expect outline([due_on("3m", "2027-01-31")], "2027-01-29") == "visit 1/1: 89 days from 2027-01-31"
   expect outline([due_on("1m", "")], "9999-12-31") == "visit 1/1: 28 days from 9999-12-31"
+}
+
+fn outline_on(list: Str, tasks: [Task]) -> Text {
+  plan = make(tasks, Terms { start: date("2027-02-01"), max_levels: 4, given: given_levels(list) })
+  services = plan.services.map(service => "{service.number} is {service.interval}")
+  "visit {plan.services[0].first_visit}/{plan.cycle_length}: {services.join(", ")}"
+}
+
+test "given levels keep their numbers, and the cycle has only those that hold a task" {
+  expect outline_on("1m,3m,1y,3y", [due_on("4m", "2027-03-20"), due_on("4y", "2028-09-30")])
+    == "visit 6/12: 2 is 3 months, 4 is 36 months"
+  expect outline_on("1m,3m,1y,3y", [due_on("18m", "")]) == "visit 1/1: 3 is 12 months"
+}
+
+test "given levels keep their unit, whatever the tasks are in" {
+  expect outline_on("1m,3m", [due_on("91d", ""), due_on("92d", "")])
+    == "visit 3/3: 1 is 1 month, 2 is 3 months"
+  expect outline_on("30d,90d", [due_on("3m", "")]) == "visit 1/1: 1 is 30 days"
 }
 
 // The rest of this file is a model of the new system, which knows only the intervals and the
@@ -99,7 +117,21 @@ test "two whole cycles leave no task waiting longer than before" (
 ) {
   start = start_at(offset)
   tasks = tasks_of(samples, start, each(false, true))
-  plan = make(tasks, Terms { start, max_levels: each(1..=4) })
+  expect_no_task_waits(make(tasks, Terms { start, max_levels: each(1..=4) }), tasks, start)
+}
+
+test "two whole cycles of given levels leave no task waiting longer" (
+  samples: Samples,
+  offset: Offset,
+) {
+  start = start_at(offset)
+  terms = Terms { start, max_levels: 4, given: given_levels(each("1m,2m,6m,1y", "1w,4w,12w,48w")) }
+  tasks = tasks_of(samples, start, false)
+    .filter(task => terms.has_level_for(task) and terms.starts_in_time_for(task))
+  if not tasks.is_empty() { expect_no_task_waits(make(tasks, terms), tasks, start) }
+}
+
+fn expect_no_task_waits(plan: Plan, tasks: [Task], start: Date) {
   expect plan.placements.map(placed => placed.task) == tasks
 
   intervals = plan.services.map(service => service.interval)
@@ -139,7 +171,23 @@ fn model_early_labor(plan: Plan, terms: Terms, first: Date, number: Int) -> F64?
 test "no other starting point brings less labor forward" (samples: Samples, offset: Offset) {
   start = start_at(offset)
   terms = Terms { start, max_levels: 3, visit_minutes: each(0, 240) }
-  plan = make(tasks_of(samples, start, each(false, true)), terms)
+  expect_least_early_labor(make(tasks_of(samples, start, each(false, true)), terms), terms)
+}
+
+test "no other starting point on given levels brings less forward" (
+  samples: Samples,
+  offset: Offset,
+) {
+  start = start_at(offset)
+  given = given_levels(each("1m,2m,6m", "1w,4w,12w"))
+  terms = Terms { start, max_levels: 3, visit_minutes: each(0, 240), given }
+  tasks = tasks_of(samples, start, false)
+    .filter(task => terms.has_level_for(task) and terms.starts_in_time_for(task))
+  if not tasks.is_empty() { expect_least_early_labor(make(tasks, terms), terms) }
+}
+
+fn expect_least_early_labor(plan: Plan, terms: Terms) {
+  start = terms.start
   least = model_early_labor(plan, terms, plan.services[0].first_date, plan.services[0].first_visit)
     else panic("the plan makes a task late")
   for first in start.through(plan.placements[0].task.due else start) + [start] {

@@ -43,7 +43,7 @@ pub spec fn cells_for(transmitter: Str, made: Plan, placed: Placement) -> [[u8]]
     time.date_text(smallest.first_date),
     signed_decimal(smallest.first_visit),
     signed_decimal(made.cycle_length),
-    signed_decimal(placed.level + 1),
+    signed_decimal(own.number),
     signed_decimal(own.interval.count),
     if own.interval.unit is :days { "days".bytes } else { "months".bytes },
     time.date_text(own.first_date),
@@ -108,7 +108,7 @@ fn row(transmitter: Str, made: Plan, placed: Placement) -> List<Text> {
     "{start.first_date}",
     "{start.first_visit}",
     "{made.cycle_length}",
-    "{placed.level + 1}",
+    "{service.number}",
     "{service.interval.count}",
     service.interval.unit.name,
     "{service.first_date}",

@@ -31,7 +31,8 @@ fn plan_parts(made: Plan, terms: Terms) -> List<Text> {
   ]
 
   was_in_months = made.placements.all(placed => placed.task.interval.unit is :months)
-  if was_in_months and terms.has_months and first.interval.unit is :days {
+  could_choose_months = terms.has_months and terms.given is none
+  if was_in_months and could_choose_months and first.interval.unit is :days {
     parts.push(
       "This counts days, since work is due after the 28th. To keep months, start by the 28th."
     )
@@ -43,9 +44,9 @@ fn plan_parts(made: Plan, terms: Terms) -> List<Text> {
 
 fn level_table(made: Plan) -> Text {
   var rows: List<List<Text>> = [["Level", "Every", "First on", "At visit"]]
-  for level, service in made.services {
+  for service in made.services {
     rows.push([
-      "{level + 1}",
+      "{service.number}",
       "{service.interval}",
       "{service.first_date}",
       "{service.first_visit}",
@@ -57,9 +58,9 @@ fn level_table(made: Plan) -> Text {
 
 fn task_table(made: Plan, start: Date) -> Text {
   var rows: List<List<Text>> = [["Task", "In levels", "First on", "Was due"]]
-  top = made.services.size
+  top = made.services[made.services.size - 1].number
   for placed in made.placements.sorted_by(placed => placed.level) {
-    own = placed.level + 1
+    own = made.services[placed.level].number
     rows.push([
       placed.task.name,
       if own == top { "{own}" } else { "{own}-{top}" },
