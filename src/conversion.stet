@@ -5,8 +5,16 @@ import ./plan { Plan, Service, Terms }
 import ./promises
 import ./task { Condition, Task, Transmitter }
 
-// There's no plan if none of the transmitter's tasks has an interval.
-pub data Conversion { name: Text, plan: Plan?, conditions: List<Condition> }
+// There's no plan if none of the transmitter's tasks has an interval that a level fits.
+pub data Conversion {
+  name: Text,
+  plan: Plan?,
+  too_frequent: List<Task>,
+  conditions: List<Condition>,
+}
+
+// The given levels are months, and a task can't wait for the first day that they allow.
+pub data StartsTooLate { transmitter: Text }
 
 // No task is lost, and the plan keeps its promises.
 pub spec fn Conversion.is_right_for(self, transmitter: Transmitter, terms: Terms) -> Bool {
@@ -23,11 +31,17 @@ pub spec fn Conversion.is_right_for(self, transmitter: Transmitter, terms: Terms
 pub fn convert(transmitter: Transmitter, terms: Terms) -> Conversion {
   claim never panics
   claim terminates
-  claim result.is_right_for(transmitter, terms)
+  claim if succeeds { result.is_right_for(transmitter, terms) }
+
+  planned = transmitter.tasks.filter(task => terms.has_level_for(task))
+  if not planned.all(task => terms.starts_in_time_for(task)) {
+    fail StartsTooLate { transmitter: transmitter.name }
+  }
 
   Conversion {
     name: transmitter.name,
-    plan: if transmitter.tasks.is_empty() { none } else { plan.make(transmitter.tasks, terms) },
+    plan: if planned.is_empty() { none } else { plan.make(planned, terms) },
+    too_frequent: transmitter.tasks.filter(task => not terms.has_level_for(task)),
     conditions: transmitter.conditions,
   }
 }
@@ -45,11 +59,14 @@ pub fn task_labor(task: Task, service: Service, start: Date) -> Labor {
   moved_labor(task.minutes, task.interval, task.deadline(start), service)
 }
 
+pub fn hours_a_year(minutes: Int, interval: Interval) -> F64 {
+  F64(minutes) / 60.0 * interval.times_a_year()
+}
+
 // Returns the labor of work that gives up its own interval and deadline for the service's.
 fn moved_labor(minutes: Int, own: Interval, deadline: Date, service: Service) -> Labor {
-  hours = F64(minutes) / 60.0
-  before = hours * own.times_a_year()
-  after = hours * service.interval.times_a_year()
+  before = hours_a_year(minutes, own)
+  after = hours_a_year(minutes, service.interval)
   days_early = time.days_between(service.first_date, deadline)
   Labor { before, extra: after - before, early: after * F64(days_early) / interval.days_per_year }
 }

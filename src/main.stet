@@ -2,7 +2,7 @@
 import cli
 import io
 import time { Date }
-import ./conversion { Conversion }
+import ./conversion { Conversion, StartsTooLate }
 import ./levels { LevelLimit }
 import ./plan { Terms, VisitMinutes }
 import ./plan_file
@@ -25,6 +25,7 @@ Options is cli.Cli { tasks as "TASKS", start as "--start DATE" }
 
 type Failure =
   | refused(task_list.Refused)
+  | starts_too_late(StartsTooLate)
   | read_failed(io.Error)
   | out_is_input
   | write_failed(io.Error)
@@ -87,7 +88,10 @@ fn run(options: Options) {
     visit_minutes: options.visit_minutes,
   }
 
-  conversions = transmitters.map(each => conversion.convert(each, terms))
+  conversions = transmitters.map(each => conversion.convert(each, terms)) catch e {
+    fail Failure.starts_too_late(e)
+  }
+
   if options.out is some(out) { save_plans(conversions, out.path(), options.tasks.path()) }
   io.with_stdout(add => add(report.text(conversions, terms))) catch e {
     fail Failure.write_failed(e)
@@ -123,6 +127,10 @@ fn main() -> u8 {
   run(options) catch failure {
     return match failure {
       :refused(refused) => report_problems(options.tasks, refused.problems)
+      :starts_too_late(late) => io.report(
+        2,
+        "service-levels: --intervals: months have no visit after the 28th, but {late.transmitter} has work that's overdue or due by the end of the start's month. Start by the 28th, or give days or weeks.",
+      )
       :read_failed(e) => io.report(2, "service-levels: {e}")
       :out_is_input => io.report(2, "service-levels: --out would overwrite the task list")
       :write_failed(e) => io.report(3, "service-levels: the output is incomplete: {e}")

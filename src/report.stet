@@ -2,9 +2,9 @@
 import printf
 import time { Date }
 import unicode
-import ./conversion { Conversion, Labor, plan_labor, task_labor }
+import ./conversion { Conversion, Labor, hours_a_year, plan_labor, task_labor }
 import ./plan { Placement, Plan, Terms }
-import ./task { Condition, Task }
+import ./task { Task }
 
 pub fn text(conversions: [Conversion], terms: Terms) -> Text {
   sections = conversions.map(converted => transmitter_section(converted, terms))
@@ -14,11 +14,17 @@ pub fn text(conversions: [Conversion], terms: Terms) -> Text {
 fn transmitter_section(converted: Conversion, terms: Terms) -> Text {
   var parts = if converted.plan is some(made) {
     plan_parts(made, terms)
-  } else {
+  } else if converted.too_frequent.is_empty() {
     ["No plan, since no task has an interval."]
+  } else {
+    ["No plan, since no task fits a level."]
   }
 
-  if not converted.conditions.is_empty() { parts.push(condition_table(converted.conditions)) }
+  if not converted.too_frequent.is_empty() {
+    parts.push(too_frequent_table(converted.too_frequent, terms.start))
+  }
+
+  if not converted.conditions.is_empty() { parts.push(condition_table(converted)) }
   section(converted.name, parts)
 }
 
@@ -93,10 +99,23 @@ fn shortened_table(made: Plan, start: Date) -> Text {
   in_columns(rows, [:left, :left, :left, :right])
 }
 
-fn condition_table(conditions: [Condition]) -> Text {
+fn too_frequent_table(tasks: [Task], start: Date) -> Text {
+  var rows: List<List<Text>> = [["Too frequent for any level", "Every", "Next due", "Hours a year"]]
+  for task in tasks {
+    yearly = hours_a_year(task.minutes, task.interval)
+    rows.push([task.name, "{task.interval}", due_text(task, start), hours(yearly)])
+  }
+
+  in_columns(rows, [:left, :left, :left, :right])
+}
+
+fn condition_table(converted: Conversion) -> Text {
+  // No two of a transmitter's tasks have the same name.
+  left_out = Set.of(converted.too_frequent.map(task => task.name))
   var rows: List<List<Text>> = [["Can't be expressed", "Condition", "In the plan"]]
-  for condition in conditions {
-    planned = if condition.has_interval { "by its interval only" } else { "no" }
+  for condition in converted.conditions {
+    is_planned = condition.has_interval and not left_out.has(condition.task)
+    planned = if is_planned { "by its interval only" } else { "no" }
     rows.push([condition.task, condition.trigger, planned])
   }
 
@@ -121,11 +140,14 @@ fn summary(conversions: [Conversion], terms: Terms) -> Text {
     shorter += shortened(made).size
   }
 
-  totals = """
-    Tasks planned: {planned} ({overdue} overdue, {shorter} shortened)
-    Conditions that can't be expressed: {conversions.sum(converted => converted.conditions.size)}
-    {labor_lines(labor)}
-    """
+  var totals = "Tasks planned: {planned} ({overdue} overdue, {shorter} shortened)\n"
+  if terms.given is not none {
+    too_frequent = conversions.sum(converted => converted.too_frequent.size)
+    totals.add("Too frequent for any level: {too_frequent}\n")
+  }
+
+  conditions = conversions.sum(converted => converted.conditions.size)
+  totals.add("Conditions that can't be expressed: {conditions}\n{labor_lines(labor)}")
   section("Total for {conversions.size.with_noun("transmitter", "transmitters")}", [totals])
 }
 

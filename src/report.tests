@@ -1,7 +1,7 @@
 // The report has no proof, so these compare it with the plans that it was made from.
-import ./helpers { date, span }
+import ./helpers { date, given_levels, span }
 import ./interval { Interval }
-import ./task { Transmitter }
+import ./task { Condition, Transmitter }
 
 table Period | written: Str | days: F64 {
   week       | "1w"         | 7.0
@@ -160,6 +160,80 @@ test "the labor and the totals agree with a plain model" (sites: Sites) {
   expect lines[0]
     == "Tasks planned: {jobs.size} ({jobs.count(job => job.due.is_late)} overdue, {shorter} shortened)"
   expect lines[1] == "Conditions that can't be expressed: {sites.sum(site => site.conditions.size)}"
+  expect_hours(lines, total)
+}
+
+// Worked out by hand: the number of the largest level that fits each Period, or 0 if none does.
+table Scheme | list: Str      | numbers: [Int; 6] {
+  monthly    | "1m,3m,1y"     | [0, 0, 1, 1, 2, 3]
+  quarterly  | "3m,6m,2y"     | [0, 0, 0, 0, 1, 2]
+  weekly     | "1w,2w,4w,52w" | [1, 3, 3, 3, 3, 4]
+  by_thirty  | "30d,90d,360d" | [0, 0, 1, 0, 1, 3]
+}
+
+fn Scheme.number_for(self, job: Job) -> Int { @numbers[Int(job.period)] }
+
+fn Scheme.terms(self) -> Terms {
+  Terms { start: date("2027-02-01"), max_levels: 4, visit_minutes: 90, given: given_levels(@list) }
+}
+
+test "on given levels, a task is shown in its level or as too frequent" (
+  sites: Sites,
+  scheme: Scheme,
+) {
+  report = text(converted(sites, scheme.terms()), scheme.terms())
+  expect not report.contains("This counts days")
+  for at, site in sites {
+    lines = lines_under("Site {at}", report)
+    numbers = site.jobs.map(job => scheme.number_for(job))
+    for i, item in scheme.list.split(',').list() {
+      shown = lines.filter(line => line.starts_with("{i + 1}|"))
+      expect shown.size == if numbers.has(i + 1) { 1 } else { 0 }
+      expect shown.all(line => line.starts_with("{i + 1}|{span(item)}|"))
+    }
+
+    top = numbers.max() else continue
+    expect (lines[0] == "No plan, since no task fits a level.") == (top == 0)
+    var left_out = List<Text>()
+    for i, job in site.jobs {
+      own = lines.filter(line => line.starts_with("Task {i}|"))
+      if numbers[i] == 0 {
+        expect own.size == 1
+        expect own[0].starts_with("Task {i}|{span(job.period.written)}|{job.due.shown}|")
+        shown = own[0].cut_last('|').1?.to_float() else panic("the hours are a number")
+        expect (shown - yearly_hours(job.minutes, job.period.days)).abs() < 0.00501
+        left_out.push(own[0])
+      } else {
+        in_levels = if numbers[i] == top { "{top}" } else { "{numbers[i]}-{top}" }
+        expect own[0].starts_with("Task {i}|{in_levels}|")
+      }
+    }
+
+    heading = lines.find_where(line => line.starts_with("Too frequent"))
+    listed = lines[heading else lines.size..].filter(line => line.starts_with("Task "))
+    expect listed == left_out and (heading is none) == left_out.is_empty()
+  }
+}
+
+test "tasks that fit no level are counted apart, and cost nothing" (sites: Sites, scheme: Scheme) {
+  terms = scheme.terms()
+  report = text(converted(sites, terms), terms)
+  kept =
+    sites.map(site => Site { ..site, jobs: site.jobs.filter(job => scheme.number_for(job) > 0) })
+  var total = [0.0; 3]
+  for at, without in converted(kept, terms) {
+    made = without.plan else continue
+    hours = model_hours(kept[at], made, terms)
+    expect_hours(lines_under("Site {at}", report), hours)
+    for i in 0..3 { total[i] += hours[i] }
+  }
+
+  lines = lines_under("Total for", report)
+  jobs = kept.flat_map(site => site.jobs)
+  expect lines[0].starts_with(
+    "Tasks planned: {jobs.size} ({jobs.count(job => job.due.is_late)} overdue"
+  )
+  expect lines[1] == "Too frequent for any level: {sites.sum(site => site.jobs.size) - jobs.size}"
   expect_hours(lines, total)
 }
 

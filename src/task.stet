@@ -14,7 +14,7 @@ pub fn Task.deadline(self, start: Date) -> Date {
 }
 
 // A trigger other than the calendar, which no service level can express. A task that has an
-// interval as well is planned by that.
+// interval as well is planned by that, if a level fits it.
 pub data Condition { task: Text, trigger: Text, has_interval: Bool }
 
 pub data Transmitter { name: Text, tasks: List<Task> = [], conditions: List<Condition> = [] }
