@@ -16,6 +16,11 @@ pub data Conversion {
 // The given levels are months, and a task can't wait for the first day that they allow.
 pub data StartsTooLate { transmitter: Text }
 
+pub fn StartsTooLate.reason(self) -> Text {
+  "a plan in months has no visit after the 28th, but {@transmitter} has work that's overdue or due "
+    + "by that month's end, so start by the 28th or give days or weeks"
+}
+
 // No task is lost, and the plan keeps its promises.
 pub spec fn Conversion.is_right_for(self, transmitter: Transmitter, terms: Terms) -> Bool {
   opaque

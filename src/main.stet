@@ -1,8 +1,10 @@
 // The command line and the files. No other module uses a port.
 import cli
 import io
+import system
 import time { Date }
 import ./conversion { Conversion, StartsTooLate }
+import ./given
 import ./levels { LevelLimit }
 import ./plan { Terms, VisitMinutes }
 import ./plan_file
@@ -16,14 +18,18 @@ data Options {
   tasks: cli.File,
   start: Date,                      // the first day of the new system, such as 2027-02-01
   levels: LevelLimit = 4,           // the most levels that a transmitter may have
+  intervals: Text?,                 // the levels for every transmitter, such as 1m,3m,1y,3y
   visit_minutes: VisitMinutes = 0,  // the travel and setup for each visit
   days_only: Bool,                  // never plan in calendar months
   out: cli.File?,                   // also write the plans to this file, as CSV
 }
 
-Options is cli.Cli { tasks as "TASKS", start as "--start DATE" }
+Options is cli.Cli {
+  tasks as "TASKS", start as "--start DATE", intervals as "--intervals LIST"
+}
 
 type Failure =
+  | bad_intervals(given.BadList)
   | refused(task_list.Refused)
   | starts_too_late(StartsTooLate)
   | read_failed(io.Error)
@@ -79,15 +85,9 @@ fn run(options: Options) {
     any report.text(_, _) returned shown { io.printed() == shown.bytes }
   }
 
+  terms = terms_of(options) catch e { fail Failure.bad_intervals(e) }
   text = io.read_text(options.tasks.path()) catch e { fail Failure.read_failed(e) }
   transmitters = task_list.parse(text, options.start) catch e { fail Failure.refused(e) }
-  terms = Terms {
-    start: options.start,
-    max_levels: options.levels,
-    has_months: not options.days_only,
-    visit_minutes: options.visit_minutes,
-  }
-
   conversions = transmitters.map(each => conversion.convert(each, terms)) catch e {
     fail Failure.starts_too_late(e)
   }
@@ -95,6 +95,21 @@ fn run(options: Options) {
   if options.out is some(out) { save_plans(conversions, out.path(), options.tasks.path()) }
   io.with_stdout(add => add(report.text(conversions, terms))) catch e {
     fail Failure.write_failed(e)
+  }
+}
+
+fn terms_of(options: Options) -> Terms {
+  has_months = not options.days_only
+  Terms {
+    start: options.start,
+    max_levels: options.levels,
+    has_months,
+    visit_minutes: options.visit_minutes,
+    given: if options.intervals is some(list) {
+      given.parse(list, options.levels, has_months)
+    } else {
+      none
+    },
   }
 }
 
@@ -122,15 +137,17 @@ fn report_problems(file: cli.File, problems: [task_list.Problem]) -> u8 {
   1
 }
 
+fn refuse_intervals(reason: Str) -> u8 {
+  io.report(2, "service-levels: --intervals: {system.unquoted_line(reason)}")
+}
+
 fn main() -> u8 {
   options = cli.read<Options>("service-levels") catch e { return cli.report(e) }
   run(options) catch failure {
     return match failure {
+      :bad_intervals(bad) => refuse_intervals(bad.reason())
       :refused(refused) => report_problems(options.tasks, refused.problems)
-      :starts_too_late(late) => io.report(
-        2,
-        "service-levels: --intervals: months have no visit after the 28th, but {late.transmitter} has work that's overdue or due by the end of the start's month. Start by the 28th, or give days or weeks.",
-      )
+      :starts_too_late(late) => refuse_intervals(late.reason())
       :read_failed(e) => io.report(2, "service-levels: {e}")
       :out_is_input => io.report(2, "service-levels: --out would overwrite the task list")
       :write_failed(e) => io.report(3, "service-levels: the output is incomplete: {e}")

@@ -7,6 +7,8 @@ import ./helpers { date }
 const example: Str = embed "../examples/tasks.csv"
 const example_report: Str = embed "../examples/report.txt"
 const example_plan: Str = embed "../examples/plan.csv"
+const fleet: Str = embed "../examples/fleet.csv"
+const fleet_report: Str = embed "../examples/fleet_report.txt"
 const header = "transmitter,task,interval,last_done,minutes,condition\n"
 const save_example = "tasks.csv --start 2027-02-01 --out plan.csv"
 
@@ -345,5 +347,226 @@ test "a wrapped cell is shown on one line, and saved as it was typed" with scena
     expect saved.ends_with(
       "\n\"Ridge\nFM\",2027-06-10,3,3,2,12,months,2027-06-10,\"Inspect\nfeeder\",120\n"
     )
+  })
+}
+
+test "the whole fleet is planned on the levels that are given" with scenarios {
+  with_tool(() => {
+    write_file("tasks.csv", fleet)
+    expect run_command("{save_example} --intervals 1m,3m,1y,3y")
+      == CommandResult { stdout: fleet_report }
+    saved = read_file("plan.csv") else panic("the plan was saved")
+    expect saved.lines().size == 14 and not saved.contains("Log meter readings")
+    expect saved.lines()[11..] == [
+      "Harbor TV,2027-03-15,6,12,2,3,months,2027-03-15,Test interlocks,60",
+      "Harbor TV,2027-03-15,6,12,2,3,months,2027-03-15,Clean heat exchanger,90",
+      "Harbor TV,2027-03-15,6,12,4,36,months,2028-09-15,Repaint tower,600",
+    ]
+  })
+}
+
+fn run_from(start: Str, rows: Str, options: Str) -> CommandResult {
+  write_file("in.csv", "{header}{rows}")
+  run_command("in.csv --start {start} {options}")
+}
+
+test "a level's months count as long as they can be against a task in days" with scenarios {
+  rows = "Ridge FM,Change air filters,30 days,2027-01-20,30,\n"
+    + "Ridge FM,Check coolant,31 days,2027-01-28,20,\n"
+    + "Ridge FM,Inspect belts,13 weeks,2027-01-05,45,\n"
+    + "Ridge FM,Test interlocks,92 days,2026-12-29,60,\n"
+    + "Ridge FM,Clean PA cavity,365 days,2026-08-15,240,\n"
+    + "Ridge FM,Sweep antenna feeder,366 days,2026-09-29,180,\n"
+  report = """
+    Ridge FM
+      Start on 2027-02-28 with visit 5 of 12 in the cycle.
+
+      Level  Every      First on    At visit
+      1      1 month    2027-02-28  5
+      2      3 months   2027-03-28  6
+      3      12 months  2027-09-28  12
+
+      Task                  In levels  First on    Was due
+      Check coolant         1-3        2027-02-28  2027-02-28
+      Inspect belts         1-3        2027-02-28  2027-04-06
+      Test interlocks       2-3        2027-03-28  2027-03-31
+      Clean PA cavity       2-3        2027-03-28  2027-08-15
+      Sweep antenna feeder  3          2027-09-28  2027-09-30
+
+      Shortened             From      To         Extra hours a year
+      Check coolant         31 days   1 month                  0.07
+      Inspect belts         91 days   1 month                  5.99
+      Test interlocks       92 days   3 months                 0.03
+      Clean PA cavity       365 days  3 months                12.00
+      Sweep antenna feeder  366 days  12 months                0.01
+
+      Extra labor: 18.10 hours a year (from 17.90 to 36.00)
+      Work brought forward: 7.09 hours, once
+
+      Too frequent for any level  Every    Next due    Hours a year
+      Change air filters          30 days  2027-02-19          6.09
+
+    Total for 1 transmitter
+      Tasks planned: 5 (0 overdue, 5 shortened)
+      Too frequent for any level: 1
+      Conditions that can't be expressed: 0
+      Extra labor: 18.10 hours a year (from 17.90 to 36.00)
+      Work brought forward: 7.09 hours, once
+
+    """
+  with_tool(() => {
+    expect run_from("2027-02-01", rows, "--intervals '1 month, 3 months ,1 year'")
+      == CommandResult { stdout: report }
+  })
+}
+
+test "a task that's too frequent is left out of the start, the travel and the plan" with scenarios {
+  rows = "Ridge FM,Log meter readings,2 weeks,2027-01-04,15,after any trip\n"
+    + "Ridge FM,Check coolant,1 month,2026-12-30,20,\n"
+    + "Ridge FM,Test interlocks,3 months,2026-12-15,60,\n"
+    + "Ridge FM,Clean PA cavity,1 year,2026-08-15,240,arcing\n"
+  report = """
+    Ridge FM
+      Start on 2027-01-30 with visit 5 of 12 in the cycle.
+
+      Level  Every     First on    At visit
+      1      28 days   2027-01-30  5
+      2      84 days   2027-02-27  6
+      3      336 days  2027-08-14  12
+
+      Task             In levels  First on    Was due
+      Check coolant    1-3        2027-01-30  2027-01-30
+      Test interlocks  2-3        2027-02-27  2027-03-15
+      Clean PA cavity  3          2027-08-14  2027-08-15
+
+      Shortened        From       To        Extra hours a year
+      Check coolant    1 month    28 days                 0.35
+      Test interlocks  3 months   84 days                 0.35
+      Clean PA cavity  12 months  336 days                0.35
+
+      Extra labor: 2.61 hours a year (from 30.00 to 32.61)
+      Work brought forward: 0.20 hours, once
+
+      Too frequent for any level  Every    Next due              Hours a year
+      Log meter readings          14 days  2027-01-18 (overdue)          6.52
+
+      Can't be expressed  Condition       In the plan
+      Log meter readings  after any trip  no
+      Clean PA cavity     arcing          by its interval only
+
+    Total for 1 transmitter
+      Tasks planned: 3 (0 overdue, 3 shortened)
+      Too frequent for any level: 1
+      Conditions that can't be expressed: 2
+      Extra labor: 2.61 hours a year (from 30.00 to 32.61)
+      Work brought forward: 0.20 hours, once
+
+    """
+  with_tool(() => {
+    expect run_from("2027-01-30", rows, "--intervals 4w,12w,48w --visit-minutes 90")
+      == CommandResult { stdout: report }
+  })
+}
+
+test "a transmitter has no plan if no task fits a level" with scenarios {
+  rows = "Relay 1,Check air pressure,1 month,,10,\n"
+    + "Relay 1,Log meter readings,1 week,2027-01-24,15,\n"
+    + "Relay 2,Replace final tube,,,,emission below 80%\n"
+    + "Relay 3,Check dehydrator,2 months,2026-11-01,20,\n"
+    + "Relay 3,Tighten connections,18 months,2026-01-31,180,\n"
+  report = """
+    Relay 1
+      No plan, since no task fits a level.
+
+      Too frequent for any level  Every    Next due             Hours a year
+      Check air pressure          1 month  no record (overdue)          2.00
+      Log meter readings          7 days   2027-01-31                  13.04
+
+    Relay 2
+      No plan, since no task has an interval.
+
+      Can't be expressed  Condition           In the plan
+      Replace final tube  emission below 80%  no
+
+    Relay 3
+      Start on 2027-07-28 with visit 1 of 1 in the cycle.
+
+      Level  Every      First on    At visit
+      2      12 months  2027-07-28  1
+
+      Task                 In levels  First on    Was due
+      Tighten connections  2          2027-07-28  2027-07-31
+
+      Shortened            From       To         Extra hours a year
+      Tighten connections  18 months  12 months                1.00
+
+      Extra labor: 1.00 hours a year (from 2.00 to 3.00)
+      Work brought forward: 0.02 hours, once
+
+      Too frequent for any level  Every     Next due              Hours a year
+      Check dehydrator            2 months  2027-01-01 (overdue)          2.00
+
+    Total for 3 transmitters
+      Tasks planned: 1 (0 overdue, 1 shortened)
+      Too frequent for any level: 3
+      Conditions that can't be expressed: 1
+      Extra labor: 1.00 hours a year (from 2.00 to 3.00)
+      Work brought forward: 0.02 hours, once
+
+    """
+  with_tool(() => {
+    expect run_from("2027-01-30", rows, "--intervals 3m,1y") == CommandResult { stdout: report }
+  })
+}
+
+const cavity_row = "Ridge FM,Clean PA cavity,1 year,2026-08-15,240,\n"
+
+fn intervals_refused(reason: Str) -> CommandResult {
+  CommandResult { exit_code: 2, stderr: "service-levels: --intervals: {reason}\n" }
+}
+
+test "levels that can't be used are refused with the reason, and nothing is saved" with scenarios {
+  cases: List<(Str, Str)> = [
+    ("''", "item 1 is empty"),
+    ("1m,,1y", "item 2 is empty"),
+    ("1m,often", "item 2 should be an interval like 30 days, 2 weeks, 6 months or 1 year"),
+    ("3d,12m", "days or weeks can't be mixed with months or years"),
+    ("1m,4m,6m", "level 3 should be longer than level 2, and a whole multiple of it"),
+    ("1m,3m,1y --levels 2", "there are more items than the 2 that --levels allows"),
+    ("1d,2d,4d,8d,16d", "there are more items than the 4 that --levels allows"),
+    ("1m,1y --days-only", "months or years can't be used with --days-only"),
+  ]
+
+  with_tool(() => {
+    for (options, reason) in cases {
+      expect run_on(cavity_row, "--out plan.csv --intervals {options}") == intervals_refused(reason)
+      expect read_file("plan.csv") is none
+    }
+  })
+}
+
+test "a start that's too late for the given months names the first transmitter" with scenarios {
+  rows = "{cavity_row}Harbor,Check coolant,1 month,2026-12-31,20,\n"
+  refused = intervals_refused(
+    "a plan in months has no visit after the 28th, but Harbor has work that's overdue or due by that month's end, so start by the 28th or give days or weeks"
+  )
+
+  with_tool(() => {
+    expect run_from("2027-01-29", rows, "--intervals 1m,1y") == refused
+
+    write_file("plan.csv", "earlier")
+    expect run_from("2027-01-29", "{rows}Alder,Fan,1y,,5,\n", "--intervals 1m,1y --out plan.csv")
+      == refused
+    expect read_file("plan.csv") == "earlier"
+
+    escaped = run_from("2027-01-29", "N\u{1b}[31m,Fan,1y,,5,\n", "--intervals 1y")
+    expect escaped.exit_code == 2 and not escaped.stderr.contains("\u{1b}")
+  })
+}
+
+test "the totals count too frequent tasks even if there are none" with scenarios {
+  with_tool(() => {
+    printed = run_on(each("", cavity_row), "--intervals 52w --days-only").stdout
+    expect printed.contains(" shortened)\n  Too frequent for any level: 0\n")
   })
 }
