@@ -147,7 +147,7 @@ fn main() -> u8 {
     return match failure {
       :bad_intervals(bad) => refuse_intervals(bad.reason())
       :refused(refused) => report_problems(options.tasks, refused.problems)
-      :starts_too_late(late) => refuse_intervals(late.reason())
+      :starts_too_late(late) => refuse_intervals(report.on_one_line(late.reason()))
       :read_failed(e) => io.report(2, "service-levels: {e}")
       :out_is_input => io.report(2, "service-levels: --out would overwrite the task list")
       :write_failed(e) => io.report(3, "service-levels: the output is incomplete: {e}")

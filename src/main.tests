@@ -559,6 +559,8 @@ test "a start that's too late for the given months names the first transmitter" 
       == refused
     expect read_file("plan.csv") == "earlier"
 
+    wrapped = run_from("2027-01-29", "\"Ridge\nFM\",Fan,1y,,5,\n", "--intervals 1y")
+    expect wrapped.stderr.contains(" but Ridge FM has ")
     escaped = run_from("2027-01-29", "N\u{1b}[31m,Fan,1y,,5,\n", "--intervals 1y")
     expect escaped.exit_code == 2 and not escaped.stderr.contains("\u{1b}")
   })

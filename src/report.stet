@@ -170,7 +170,7 @@ fn in_columns(take rows: List<List<Text>>, alignments: [unicode.Align] = []) -> 
 const breaks = ascii_set("\t\r\n")
 
 // Each tab or line break becomes a space. Like other control characters, it would show as U+FFFD.
-fn on_one_line(take typed: Text) -> Text {
+pub fn on_one_line(take typed: Text) -> Text {
   if typed.find_in(breaks) is none { return typed }
   typed.replace("\r\n", " ").split_in(breaks).list().join(" ")
 }
