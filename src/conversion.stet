@@ -21,15 +21,18 @@ pub fn StartsTooLate.reason(self) -> Text {
     + "by that month's end, so start by the 28th or give days or weeks"
 }
 
-// No task is lost, and the plan keeps its promises.
+// Each task is in the plan if a level fits it, and is listed as too frequent if none does. The plan
+// keeps its promises.
 pub spec fn Conversion.is_right_for(self, transmitter: Transmitter, terms: Terms) -> Bool {
   opaque
+  planned = transmitter.tasks.filter(task => promises.fits_a_level(task, terms))
   @name == transmitter.name
+    and @too_frequent == transmitter.tasks.filter(task => not promises.fits_a_level(task, terms))
     and @conditions == transmitter.conditions
     and if @plan is some(made) {
-      promises.are_all_kept(made, transmitter.tasks, terms)
+      promises.are_all_kept(made, planned, terms)
     } else {
-      transmitter.tasks.is_empty()
+      planned.is_empty()
     }
 }
 
@@ -37,6 +40,9 @@ pub fn convert(transmitter: Transmitter, terms: Terms) -> Conversion {
   claim never panics
   claim terminates
   claim if succeeds { result.is_right_for(transmitter, terms) }
+  claim fails == any task in transmitter.tasks {
+    promises.fits_a_level(task, terms) and promises.is_due_before_any_visit(task, terms)
+  }
 
   planned = transmitter.tasks.filter(task => terms.has_level_for(task))
   if not planned.all(task => terms.starts_in_time_for(task)) {

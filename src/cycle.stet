@@ -1,6 +1,6 @@
 // The cycle of visits that a set of levels makes. Its visits are numbered from 1, and the last is
 // the largest service. Levels of 30, 90 and 180 days give the services 0, 0, 1, 0, 0, 2.
-import ./levels { Levels }
+import ./levels { Levels, nests_all_the_way }
 
 // Returns how many visits there are from one service of this level to the next.
 pub fn period(levels: Levels, level: Size) -> Int {
@@ -46,12 +46,4 @@ pub proof fn ends_with_every_level(levels: Levels, level: Size) {
   claim visits_until(levels, level, length(levels)) == 0
 
   larger_services_include_smaller(levels, level, levels.intervals.size - 1, length(levels))
-}
-
-proof fn nests_all_the_way(levels: Levels, smaller: Size, larger: Size) {
-  require smaller <= larger < levels.intervals.size
-  claim levels.intervals[larger] % levels.intervals[smaller] == 0
-
-  if smaller == larger { return }
-  nests_all_the_way(levels, smaller, larger - 1)
 }

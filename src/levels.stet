@@ -45,9 +45,42 @@ pub spec fn Levels.is_level_for(self, level: Int, interval: Int) -> Bool {
 // Returns just the levels that have some work of their own, so that no visit is empty.
 pub fn Levels.used_by(self, work: [Work]) -> Levels {
   require work.size >= 1, every item in work { @intervals[0] <= item.interval }
+  claim never panics
+  claim result.intervals.size <= @intervals.size
+  claim every interval in result.intervals { @intervals.has(interval) }
+
+  // Each item keeps the level that it had.
+  claim every item in work { result.intervals.has(@intervals[@level_for(item.interval)]) }
+  claim every item in work { result.intervals[0] <= item.interval }
+
+  // No level is empty.
+  claim every level in 0..result.intervals.size {
+    any item in work { result.is_level_for(level, item.interval) }
+  }
 
   var intervals = List<Count>()
   for level, interval in @intervals {
+    invariant intervals.size <= level
+    invariant every i in 1..intervals.size {
+      intervals[i] > intervals[i - 1] and intervals[i] % intervals[i - 1] == 0
+    }
+
+    invariant every kept in intervals {
+      any below in 0..level {
+        kept == @intervals[below] and any item in work { @level_for(item.interval) == below }
+      }
+    }
+
+    invariant every item in work {
+      if @level_for(item.interval) < level { intervals.has(@intervals[@level_for(item.interval)]) }
+    }
+
+    prove every below in 0..level {
+      @intervals[below] < interval and interval % @intervals[below] == 0
+    } by {
+      nests_all_the_way(self, below, level)
+    }
+
     if work.any(item => @level_for(item.interval) == level) { intervals.push(interval) }
   }
 

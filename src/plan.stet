@@ -34,11 +34,15 @@ pub data Terms {
     or (own.nested.intervals.size <= max_levels and (has_months or own.unit is :days))
 
 pub fn Terms.has_level_for(self, task: Task) -> Bool {
+  claim result == promises.fits_a_level(task, self)
+
   @given is not some(own) or own.nested.intervals[0] <= task.interval.limit_in(own.unit)
 }
 
 // Chosen levels can fall back on days, but given ones can't.
 pub fn Terms.starts_in_time_for(self, task: Task) -> Bool {
+  claim result == not promises.is_due_before_any_visit(task, self)
+
   @given is not some(own) or own.unit is :days or can_start_in_months(task, @start)
 }
 
@@ -103,6 +107,13 @@ pub fn make(tasks: [Task], terms: Terms) -> Plan {
 }
 
 fn unit_for(tasks: [Task], terms: Terms) -> Unit {
+  require every task in tasks { terms.has_level_for(task) and terms.starts_in_time_for(task) }
+  claim never panics
+  claim if terms.given is some(own) { result == own.unit }
+  claim terms.has_months or result is :days
+  claim every task in tasks { task.interval.limit_in(result) >= 1 }
+  claim every task in tasks { result is :days or can_start_in_months(task, terms.start) }
+
   if terms.given is some(own) { return own.unit }
   if terms.has_months and tasks.all(task => suits_months(task, terms.start)) {
     :months
@@ -122,6 +133,22 @@ fn can_start_in_months(task: Task, start: Date) -> Bool {
 }
 
 fn levels_for(tasks: [Task], unit: Unit, terms: Terms) -> Levels {
+  require tasks.size >= 1, terms.given is not some(own) or unit == own.unit
+  require every task in tasks {
+    terms.has_level_for(task) and task.interval.limit_in(unit) >= 1
+  }
+
+  claim never panics
+  claim result.intervals.size <= terms.max_levels
+  claim every task in tasks { result.intervals[0] <= task.interval.limit_in(unit) }
+  claim every level in 0..result.intervals.size {
+    any task in tasks { result.is_level_for(level, task.interval.limit_in(unit)) }
+  }
+
+  claim if terms.given is some(own) {
+    every count in result.intervals { own.nested.intervals.has(count) }
+  }
+
   work = work_of(tasks, unit, terms.visit_minutes)
   if terms.given is some(own) {
     own.nested.used_by(work)
@@ -132,6 +159,15 @@ fn levels_for(tasks: [Task], unit: Unit, terms: Terms) -> Levels {
 
 // A given level keeps its number, even on a transmitter that has no use for the ones below it.
 fn number_of(nested: Levels, level: Size, terms: Terms) -> Size {
+  require level < nested.intervals.size
+  require terms.given is not some(own) or own.nested.intervals.has(nested.intervals[level])
+  claim never panics
+  claim if terms.given is some(own) {
+    own.nested.intervals.get(result - 1) == nested.intervals[level]
+  } else {
+    result == level + 1
+  }
+
   1 + if terms.given is some(own) { own.nested.level_for(nested.intervals[level]) } else { level }
 }
 

@@ -1,8 +1,25 @@
 // What every plan promises, in the terms of the spec. `plan.make` claims each of these.
 import time { Date }
 import ./calendar
+import ./fitting
 import ./plan { Placement, Plan, Service, Terms }
 import ./task { Task }
+
+// Levels that are chosen fit every task, but given ones may not.
+pub spec fn fits_a_level(task: Task, terms: Terms) -> Bool {
+  terms.given is not some(given)
+    or any count in given.nested.intervals { fitting.fits(count, given.unit, task.interval) }
+}
+
+// The given levels are months, the start is after the 28th, and the task is overdue or due by the
+// end of that month.
+pub spec fn is_due_before_any_visit(task: Task, terms: Terms) -> Bool {
+  start = terms.start
+  terms.given is some(given)
+    and given.unit is :months
+    and start.day > 28
+    and (task.due is not some(due) or due.year * 12 + due.month <= start.year * 12 + start.month)
+}
 
 // This is what a plan carries with it, as far as the plan file.
 pub spec fn are_all_kept(plan: Plan, tasks: [Task], terms: Terms) -> Bool {

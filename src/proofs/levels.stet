@@ -26,3 +26,12 @@ spec fn are_sound(factors: [Factor?], work: [Work]) -> Bool {
     }
   }
 }
+
+pub proof fn nests_all_the_way(levels: Levels, smaller: Size, larger: Size) {
+  require smaller <= larger < levels.intervals.size
+  claim levels.intervals[larger] % levels.intervals[smaller] == 0
+  claim smaller == larger or levels.intervals[smaller] < levels.intervals[larger]
+
+  if smaller == larger { return }
+  nests_all_the_way(levels, smaller, larger - 1)
+}
