@@ -6,6 +6,16 @@ import ./levels { LevelLimit, Levels }
 pub data GivenLevels { unit: Unit, nested: Levels }
   where unit is :days or nested.intervals.all(count => count <= interval.max_months)
 
+// There's a level for each item of the list, with that item's interval.
+pub spec fn GivenLevels.are_read_from(self, list: Str) -> Bool {
+  items = list.split(',').remaining()
+  @nested.intervals.size == items.size and every i, count in @nested.intervals {
+    Interval.parse(unicode.trim(items[i])) is some(item)
+      and item.count == count
+      and item.unit == @unit
+  }
+}
+
 // Items are numbered from 1, as their levels are.
 pub type BadList =
   | empty(item: Int)
@@ -30,12 +40,16 @@ pub fn BadList.reason(self) -> Text {
 
 // Reads a list such as "1m, 3m, 1y", if the new system can have those levels.
 pub fn parse(list: Str, max_levels: LevelLimit, has_months: Bool) -> GivenLevels {
+  claim if succeeds { result.are_read_from(list) }
+
   items = read_items(list)
   unit = items[0].unit
   if items.any(item => item.unit != unit) { fail BadList.mixed_units }
 
   var nested = Levels.new(items[0].count)
   for at in 1..items.size {
+    invariant nested.intervals == items[..at].map(item => item.count)
+
     if not nested.add(items[at].count) { fail BadList.not_nested(at + 1) }
   }
 
@@ -45,6 +59,12 @@ pub fn parse(list: Str, max_levels: LevelLimit, has_months: Bool) -> GivenLevels
 }
 
 fn read_items(list: Str) -> List<Interval> {
+  spec parts = list.split(',').remaining()
+  claim if succeeds {
+    result.size == parts.size
+      and every i, item in result { Interval.parse(unicode.trim(parts[i])) == item }
+  }
+
   var items = List<Interval>()
   for at, typed in list.split(',').list() {
     written = unicode.trim(typed)

@@ -44,6 +44,11 @@ spec fn are_as_asked(terms: Terms, options: Options) -> Bool {
     and terms.max_levels == options.levels
     and terms.has_months == not options.days_only
     and terms.visit_minutes == options.visit_minutes
+    and if options.intervals is some(list) {
+      terms.given is some(own) and own.are_read_from(list)
+    } else {
+      terms.given is none
+    }
 }
 
 // There's a conversion for each transmitter in the text, which keeps every promise.
@@ -99,6 +104,8 @@ fn run(options: Options) {
 }
 
 fn terms_of(options: Options) -> Terms {
+  claim if succeeds { are_as_asked(result, options) }
+
   has_months = not options.days_only
   Terms {
     start: options.start,

@@ -64,12 +64,22 @@ pub fn make(tasks: [Task], terms: Terms) -> Plan {
   claim terms.has_months or promises.counts_only_days(result)
   claim promises.keeps_months_to_the_28th(result)
   claim promises.never_leaves_a_task_waiting(result) by { every_task_comes_round_in_time(result) }
+  claim promises.numbers_its_levels(result, terms)
+  claim promises.uses_the_largest_levels_that_fit(result, terms)
+  claim promises.has_no_empty_level(result)
 
   start = terms.start
   unit = unit_for(tasks, terms)
   nested = levels_for(tasks, unit, terms)
   prove every task in tasks { nested.intervals[0] <= task.interval.limit_in(unit) }
   placements = tasks.map(task => place(task, nested, unit))
+  prove if terms.given is some(own) {
+    every placed in placements {
+      promises.is_largest_that_fits(nested.intervals[placed.level], own, placed.task)
+    }
+  } by {
+    if terms.given is some(own) { all_keep_their_given_levels(own, nested, placements) }
+  }
 
   // Every level has a task, so it has a deadline, and its first date is in the calendar.
   prove every level in 0..nested.intervals.size {
@@ -149,6 +159,12 @@ fn levels_for(tasks: [Task], unit: Unit, terms: Terms) -> Levels {
     every count in result.intervals { own.nested.intervals.has(count) }
   }
 
+  claim if terms.given is some(own) {
+    every task in tasks {
+      result.intervals.has(own.nested.intervals[own.nested.level_for(task.interval.limit_in(unit))])
+    }
+  }
+
   work = work_of(tasks, unit, terms.visit_minutes)
   if terms.given is some(own) {
     own.nested.used_by(work)
@@ -192,6 +208,7 @@ fn place(task: Task, nested: Levels, unit: Unit) -> Placement {
     if nested.is_level_for(level, task.interval.limit_in(unit)) { result.level == level }
   }
 
+  claim nested.is_level_for(result.level, task.interval.limit_in(unit))
   claim result.task == task and result.level < nested.intervals.size
   claim Interval { count: nested.intervals[result.level], unit }.is_no_longer_than(task.interval)
 
@@ -206,6 +223,7 @@ fn place(task: Task, nested: Levels, unit: Unit) -> Placement {
 
 fn service_at(nested: Levels, unit: Unit, level: Size, number: Size, first: Entry) -> Service {
   require level < nested.intervals.size
+  claim result.number == number
   claim result.interval.count == nested.intervals[level] and result.interval.unit == unit
   claim result.first_visit >= first.visit and cycle.comes_round(nested, level, result.first_visit)
   claim every sooner in first.visit..result.first_visit {
@@ -307,4 +325,32 @@ proof fn task_comes_round_in_time(plan: Plan, placed: Placement, visit: Int) {
   calendar.waits_add_up(smallest.first_date, done, wait, own.interval.count, own.interval.unit)
   prove promises.date_of_visit(smallest, next)
     == calendar.later(done, own.interval.count, own.interval.unit)
+}
+
+proof fn all_keep_their_given_levels(own: GivenLevels, used: Levels, placements: [Placement]) {
+  require every placed in placements {
+    limit = placed.task.interval.limit_in(own.unit)
+    own.nested.intervals[0] <= limit
+      and used.is_level_for(placed.level, limit)
+      and used.intervals.has(own.nested.intervals[own.nested.level_for(limit)])
+  }
+
+  claim every placed in placements {
+    promises.is_largest_that_fits(used.intervals[placed.level], own, placed.task)
+  } by {
+    keeps_its_given_level(own, used, placed)
+  }
+}
+
+// Dropping the empty levels moves no task.
+proof fn keeps_its_given_level(own: GivenLevels, used: Levels, placed: Placement) {
+  spec limit = placed.task.interval.limit_in(own.unit)
+
+  require own.nested.intervals[0] <= limit, used.is_level_for(placed.level, limit)
+  require used.intervals.has(own.nested.intervals[own.nested.level_for(limit)])
+
+  claim promises.is_largest_that_fits(used.intervals[placed.level], own, placed.task)
+
+  levels.is_the_largest(used, placed.level, limit)
+  levels.is_the_largest(own.nested, own.nested.level_for(limit), limit)
 }

@@ -2,6 +2,7 @@
 import time { Date }
 import ./calendar
 import ./fitting
+import ./given { GivenLevels }
 import ./plan { Placement, Plan, Service, Terms }
 import ./task { Task }
 
@@ -35,6 +36,9 @@ pub spec fn are_all_kept(plan: Plan, tasks: [Task], terms: Terms) -> Bool {
     and (terms.has_months or counts_only_days(plan))
     and keeps_months_to_the_28th(plan)
     and never_leaves_a_task_waiting(plan)
+    and numbers_its_levels(plan, terms)
+    and uses_the_largest_levels_that_fit(plan, terms)
+    and has_no_empty_level(plan)
 }
 
 pub spec fn places_every_task(plan: Plan, tasks: [Task]) -> Bool {
@@ -73,6 +77,39 @@ pub spec fn has_nested_levels(plan: Plan, max_levels: Int) -> Bool {
   1 <= plan.services.size <= max_levels and every i in 1..plan.services.size {
     (below, own) = (plan.services[i - 1].interval, plan.services[i].interval)
     own.unit == below.unit and own.count > below.count and own.count % below.count == 0
+  }
+}
+
+// Given levels are numbered by their place in the user's list, and chosen ones by their place in
+// the plan.
+pub spec fn numbers_its_levels(plan: Plan, terms: Terms) -> Bool {
+  every i, service in plan.services {
+    if terms.given is some(given) {
+      service.interval.unit == given.unit
+        and given.nested.intervals.get(service.number - 1) == service.interval.count
+    } else {
+      service.number == i + 1
+    }
+  }
+}
+
+// This goes by all the given levels, and not just those that the plan has.
+pub spec fn uses_the_largest_levels_that_fit(plan: Plan, terms: Terms) -> Bool {
+  terms.given is not some(given) or every placed in plan.placements {
+    plan.services.get(placed.level) is some(service)
+      and is_largest_that_fits(service.interval.count, given, placed.task)
+  }
+}
+
+pub spec fn is_largest_that_fits(count: Int, given: GivenLevels, task: Task) -> Bool {
+  fitting.fits(count, given.unit, task.interval) and every other in given.nested.intervals {
+    if fitting.fits(other, given.unit, task.interval) { other <= count }
+  }
+}
+
+pub spec fn has_no_empty_level(plan: Plan) -> Bool {
+  every level in 0..plan.services.size {
+    any placed in plan.placements { placed.level == level }
   }
 }
 
