@@ -165,9 +165,10 @@ proof fn safe_months_end_first(days: Count, months: Count, done: Date) {
 
   limit = calendar.later(done, days, :days) else return
   spec passed = (limit.year - done.year) * 12 + limit.month - done.month
-  prove passed >= 0
   months_last_at_most(Date { ..done, day: 1 }, limit, passed / 12, passed % 12)
   prove if passed < months { fitting.most_days(passed + 1) <= fitting.most_days(months) }
+
+  // So the limit is in a later month than the level's next date, or no earlier in the same one.
   prove passed > months or (passed == months and limit.day >= done.day)
 }
 

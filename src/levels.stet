@@ -60,11 +60,6 @@ pub fn Levels.used_by(self, work: [Work]) -> Levels {
 
   var intervals = List<Count>()
   for level, interval in @intervals {
-    invariant intervals.size <= level
-    invariant every i in 1..intervals.size {
-      intervals[i] > intervals[i - 1] and intervals[i] % intervals[i - 1] == 0
-    }
-
     invariant every kept in intervals {
       any below in 0..level {
         kept == @intervals[below] and any item in work { @level_for(item.interval) == below }

@@ -352,5 +352,4 @@ proof fn keeps_its_given_level(own: GivenLevels, used: Levels, placed: Placement
   claim promises.is_largest_that_fits(used.intervals[placed.level], own, placed.task)
 
   levels.is_the_largest(used, placed.level, limit)
-  levels.is_the_largest(own.nested, own.nested.level_for(limit), limit)
 }

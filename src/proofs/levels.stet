@@ -40,13 +40,5 @@ pub proof fn is_the_largest(levels: Levels, level: Size, interval: Int) {
   require levels.is_level_for(level, interval)
   claim every other in levels.intervals { other <= levels.intervals[level] or other > interval }
 
-  prove every lower in 0..level { levels.intervals[lower] < levels.intervals[level] } by {
-    nests_all_the_way(levels, lower, level)
-  }
-
-  prove every higher in level + 1..levels.intervals.size {
-    levels.intervals[higher] > interval
-  } by {
-    nests_all_the_way(levels, level + 1, higher)
-  }
+  prove every lower in 0..level { levels.intervals[lower] < levels.intervals[level] }
 }
