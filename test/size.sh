@@ -25,3 +25,14 @@ awk -v header="$header" 'BEGIN {
 "$PROGRAM" long.csv --start 0000-01-01 --levels 99 > report
 grep -q 'with visit 2097152 of 2097152 ' report
 grep -q '^  22  *2,097,152 days' report
+
+# The same two lists on given levels, of which a month fits none of the three shortest intervals.
+"$PROGRAM" fleet.csv --start 2027-02-01 --intervals 1m,3m,1y,3y --out plan.csv > report
+grep -q 'Tasks planned: 70000 ' report
+grep -q 'Too frequent for any level: 30000$' report
+[ "$(wc -l < plan.csv)" -eq 70001 ]
+
+doubling=$(awk 'BEGIN { for (days = 1; days <= 3652424; days *= 2) printf "%dd,", days }')
+"$PROGRAM" long.csv --start 0000-01-01 --levels 22 --intervals "${doubling%,}" > report
+grep -q 'with visit 2097152 of 2097152 ' report
+grep -q '^  22  *2,097,152 days' report
