@@ -11,11 +11,12 @@ That prints [this report](examples/report.txt), with each transmitter's plan, it
 |-|-|
 | `--start DATE` | The first day of the new system. It's required. |
 | `--levels N` | The most levels that a transmitter may have, 4 by default. |
+| `--intervals LIST` | [Your own levels](#giving-the-levels-yourself) for every transmitter, such as `1m,3m,1y,3y`. |
 | `--visit-minutes N` | Travel and setup for each visit, 0 by default. Set it for remote sites, or a plan may add trips to spare a long task. |
 | `--days-only` | Never plan in calendar months. |
 | `--out PATH` | Also write the plans as CSV, replacing that file. It can't be a named pipe. |
 
-It exits with 1 if the list has mistakes, which it names by line, with 2 for a wrong command line or an unreadable file, and with 3 if the output couldn't be written. A closed pipe, as after `| head`, ends it quietly with 141.
+It exits with 1 if the list has mistakes, which it names by line, with 2 for a wrong command line, levels that can't be used or an unreadable file, and with 3 if the output couldn't be written. A closed pipe, as after `| head`, ends it quietly with 141.
 
 ## The task list
 It's a CSV file in UTF-8, like [this one](examples/tasks.csv), with these six columns in any order.
@@ -26,20 +27,39 @@ It's a CSV file in UTF-8, like [this one](examples/tasks.csv), with these six co
 | `interval` | Such as `30 days`, `2 weeks`, `6 months` or `1 year`, or `30d`, `2w`, `6m` or `1y`. Empty for a task that's done only on a condition. |
 | `last_done` | Such as `2027-01-31`. If it's empty, the task counts as overdue. |
 | `minutes` | The labor for doing it once. |
-| `condition` | Any trigger other than the calendar, such as a reading or running hours. It's reported as one that can't be expressed. If the task has an interval too, it's planned by that. |
+| `condition` | Any trigger other than the calendar, such as a reading or running hours. It's reported as one that can't be expressed. If the task has an interval too, it's planned by that, if a level fits it. |
 
 After the header, a row whose cells are all empty or white space is skipped, however many it has, but it still counts in line numbers. Any other row needs as many cells as the header, and is never padded.
 
 Names are compared without case, surrounding spaces or the invisible characters U+00AD, U+200B, U+200E, U+200F, U+2060 and U+FEFF. Each run of white space, including tabs, line breaks and no-break spaces, then counts as one space, and an accented letter is the same whether it's stored as one character or two. Nothing more is guessed, so `TX1`, `TX-1` and `TX 1` are three transmitters. A transmitter keeps its first spelling. A name with nothing left is refused, and so is a second task of the same name on one transmitter.
 
 ## Reading a plan
-The levels are those that take the least labor a year, and each task goes into the largest level that comes round often enough. The visits of a cycle are numbered from 1, and the last is the largest service. With levels of 1, 3 and 12 months, visits 3, 6 and 9 are level 2, and visit 12 is level 3. The plan starts with the visit and the date that bring the least work forward.
+Unless you give them, the levels are those that take the least labor a year, and each task goes into the largest level that comes round often enough. The visits of a cycle are numbered from 1, and the last is the largest service. With levels of 1, 3 and 12 months, visits 3, 6 and 9 are level 2, and visit 12 is level 3. The plan starts with the visit and the date that bring the least work forward.
 
-A transmitter whose intervals are all in months or years is planned in calendar months, with visits no later than the 28th. Any other is planned in days, and months then count as short as they can be, with no leap days: 1 month is 28 days, 3 months are 89, a year is 365 and 10 years are 3,650.
+With chosen levels, a transmitter whose intervals are all in months or years is planned in calendar months, with visits no later than the 28th. Any other is planned in days, and months then count as short as they can be, with no leap days: 1 month is 28 days, 3 months are 89, a year is 365 and 10 years are 3,650.
 
-The plan file has a row for each task that has an interval. `start_date`, `start_visit` and `cycle_length` belong to its transmitter. `level` is the smallest service that includes it, and `interval`, `unit` and `first_date` are that level's. Conditions are only in the report.
+The plan file has a row for each planned task. `start_date`, `start_visit` and `cycle_length` belong to its transmitter. `level` is the smallest service that includes it, and `interval`, `unit` and `first_date` are that level's. Conditions are only in the report.
 
 In the report, each tab or line break in a name or a condition shows as one space. The plan file keeps names as typed, since the new system must match them. **So if you open it in a spreadsheet, a name that starts with `=` may be run as a formula.**
+
+## Giving the levels yourself
+    out/service-levels examples/fleet.csv --start 2027-02-01 --intervals 1m,3m,1y,3y
+
+That prints [this report](examples/fleet_report.txt). The items are written as in the `interval` column, with commas between and any spaces around them. They are levels 1, 2, 3 and so on, for every transmitter.
+
+Each task goes into the largest level that fits it, meaning one that's no longer than its interval. Against levels in days, a task's months count as short as they can be, as above. Against a task in days, a level's months count as long as they can be: 366 days for each whole year, plus the longest run of the other months. So levels of 1, 3 and 12 months need 31, 92 and 366 days.
+
+A transmitter has only the levels that hold a task of its own, and they keep their numbers from your list. Its cycle counts visits of its smallest level.
+
+**A task that fits no level stays on its own interval, outside the new system, even if it's overdue.** The report lists it as too frequent for any level. It has no row in the plan file, and counts in none of the labor lines.
+
+The run is refused, with no report or plan file, if:
+- an item is empty or isn't an interval;
+- days or weeks are mixed with months or years;
+- a level isn't longer than the one before, and a whole multiple of it;
+- there are more items than `--levels` allows;
+- they're months, with `--days-only`;
+- they're months, the start is after the 28th, and a task that fits a level is overdue or due by that month's end. The message names the first such transmitter.
 
 ## What's proved
 These hold for every list that's accepted, from the text that's read to the plan file that's saved. [src/main.stet](src/main.stet) joins the parts, with the options that were given.
@@ -49,7 +69,8 @@ These hold for every list that's accepted, from the text that's read to the plan
 - A task is due one interval after it was last done, or has no due date if that cell is empty.
 
 **Each plan** ([promises](src/promises.stet), which count dates by their own [calendar](src/calendar.stet))
-- There is a plan for any transmitter that has a task with an interval, and each such task is in a level. Planning never crashes or hangs, given enough memory.
+- Each task with an interval is in a level of its transmitter's plan, unless it's too frequent for the levels that you gave. The rest of this list is about the planned tasks.
+- Planning never crashes or hangs, given enough memory, and no level is without a task of its own.
 - No task's interval gets longer, from whichever date it's counted.
 - A task's first visit is never later than its old due date, unless that's before the start date.
 - Overdue tasks are in the very first visit, which is then on the start date.
@@ -58,16 +79,23 @@ These hold for every list that's accepted, from the text that's read to the plan
 - Each level's first date is the first on which the cycle reaches it from the starting point, and none is before the start date.
 - With `--days-only`, every level counts days.
 
+**With `--intervals`** ([given](src/given.stet), [conversion](src/conversion.stet), and [fitting](src/fitting.stet) for what fits)
+- On every transmitter, level N has the interval of your list's Nth item. Without the option, a plan's levels are numbered from 1 with no gaps.
+- Each planned task is in the largest level of your list that fits it.
+- A task is set aside as too frequent exactly if no level fits it, and is then not in the plan.
+- Planning refuses a transmitter exactly if the levels are months, the start is after the 28th, and a task that fits a level is overdue or due by that month's end.
+
 **The plan file** ([plan_file](src/plan_file.stet))
-- Read as CSV, it has the header, one row for each planned task, and nothing else. The row has that task's own transmitter, level, interval and first date, and its transmitter's starting point.
-- A run with `--out` that succeeds has saved it there. Nothing is saved if the list is refused, or if the system says that `--out` is the list itself.
+- Read as CSV, it has the header, one row for each planned task, and nothing else. The row has that task's own transmitter, level number, interval and first date, and its transmitter's starting point.
+- A run with `--out` that succeeds has saved it there. Nothing is saved if the task list is refused, or if the system says that `--out` is the list itself.
 
 ### Where the proofs stop
 - They take as given how an interval such as `2 weeks` is read, which spaces are trimmed and which names count as the same. Those are only tested.
 - A row is what CSV makes of the text. That stray quotes can't hide tasks inside another row's cell is only tested, for rows that have all their cells.
 - They don't say that a good list is accepted, blank rows and all, or which bad rows are refused and named. That's only tested.
-- The report is proved to be made from the same plans and conditions, and printed whole. What it says is only tested, against the plans and a model of the labor. That includes the list of conditions that can't be expressed.
+- The report is proved to be made from the same plans and conditions, and printed whole. What it says is only tested, against the plans and a model of the labor. That includes its level numbers, and its lists of too frequent tasks and of conditions that can't be expressed.
 - That the levels and the starting point are the cheapest is only tested, against searches of every choice, on small inputs.
+- Which `--intervals` lists are accepted or refused, and what a refusal says, are only tested.
 - Reading the command line, the exit codes, and that a transmitter's name keeps its first spelling are only tested.
 - That a crash or a failing disk leaves the old plan file or the new one is only tested.
 - A crash in reading or writing isn't ruled out. Indexes and ranges there that aren't proved are checked at run time, and damaged lists are tested. The claims on reading assume that the library's text functions return.
