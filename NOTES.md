@@ -1,7 +1,7 @@
 # Notes
 
 ## Open questions about the spec
-None.
+- **What if a transmitter's work can't wait for `--visit-day`?** A task may be overdue, or due before the first Nth on or after the start date. The ticket doesn't say, and a first visit on the Nth would break rule 2 or 3. We keep those rules: that transmitter is planned as it is without the option, the report says why, and the others still get the Nth. The owner may prefer to refuse the run, or to let overdue work wait for the Nth.
 
 ## Rules that must always hold
 1. No task's interval gets longer, between any two of its visits. So a plan in months keeps to the 1st to the 28th.
@@ -15,6 +15,9 @@ None.
 9. A row that has anything but white space in it is never skipped. It's planned or reported, or the list is refused.
 10. With `--intervals`, a level's number means the interval that was given for it, on every transmitter, and each planned task is in the largest level that fits it.
 11. Each task with an interval is either planned or listed as too frequent, never both, and is listed only if none of the given levels fits it.
+12. With `--visit-day N`, a plan in months has all its visits on the Nth, unless rule 2 or 3 leaves no way to. It's then the same as without the option.
+13. `--visit-day` never changes a transmitter's levels, whether they count days or months, which level a task is in, or the yearly labor.
+14. A plan in days is the same with `--visit-day` as without it.
 
 ## Other rules
 - One bad row refuses the whole list, and nothing is written. Every bad row is named, in line order, but broken quoting or a CR with no LF outside quotes stops the reading.
@@ -28,7 +31,8 @@ None.
 - A month after January 31 is the last day of February.
 - If the start date is after the 28th and a task is due by the end of that month, its transmitter is planned in days, and the report says why. Months from `--intervals` never switch to days: if such a task fits a level, the run is refused, naming the first such transmitter in the report's order.
 - Mistakes in `--intervals` itself are refused before the list is read, and only the first is named. A start that's too late for its months is only found in a list that has no bad rows.
+- `--visit-day` is refused before the list is read. Its clash with `--days-only` is named before any mistake in `--intervals`, and its clash with levels in days or weeks only if those have no mistake. It's accepted even if every transmitter turns out to be planned in days.
 - Chosen levels don't depend on what's due, apart from that choice of days. Of equally cheap levels, those with fewer visits win, and of equally cheap starting points, the lowest visit number.
-- The first visit is as late as the due dates allow, even if that's more than one interval after the start date.
+- The first visit is as late as the due dates and any `--visit-day` allow, even if that's more than one interval after the start date.
 - Yearly labor takes a year as 365.2425 days. Work brought forward is each task's labor times the part of its new interval by which it's early.
 - With `--visit-minutes`, the visits count in the choice of levels and of the starting point, and in every labor total. The old system is taken to have had as many as its most frequent planned task, with the next when its soonest planned task was due.
