@@ -3,7 +3,7 @@ import time
 import ./cycle
 import ./interval { Unit }
 import ./levels { Levels, is_cheaper }
-import ./slots { Slot }
+import ./slots { Slot, VisitDay }
 
 // What one level's own tasks carry over: the last slot for its first service, and their labor.
 pub data Need { deadline: Slot, minutes: F64 }
@@ -20,9 +20,17 @@ pub fn delay(levels: Levels, unit: Unit, level: Size, visit: Size) -> Int {
 }
 
 // There's a need for each level. Of equally good entries, this returns the lowest visit number.
-pub fn choose(levels: Levels, unit: Unit, needs: [Need], start: Slot) -> Entry {
+// If there's a `day`, it only considers entries on that day of a month.
+pub fn choose(
+  levels: Levels,
+  unit: Unit,
+  needs: [Need],
+  start: Slot,
+  day: VisitDay? = none,
+) -> Entry {
   require needs.size == levels.intervals.size
-  require every need in needs { need.deadline >= start }
+  require day is none or unit is :months
+  require every need in needs { last_allowed(need.deadline, day) >= start }
   require slots.is_in_calendar(start, unit),
     every need in needs { slots.is_in_calendar(need.deadline, unit) }
   claim never panics
@@ -38,7 +46,7 @@ pub fn choose(levels: Levels, unit: Unit, needs: [Need], start: Slot) -> Entry {
   for visit in 1..cycle.length(levels) + 1 {
     invariant visit <= cycle.length(levels) or best is not none
 
-    slot = latest_slot(levels, unit, needs, visit)
+    slot = last_allowed(latest_slot(levels, unit, needs, visit), day)
     if slot < start { continue }
     entry = Entry { visit, slot }
     cost = early_labor(levels, unit, needs, entry)
@@ -69,6 +77,10 @@ fn latest_slot(levels: Levels, unit: Unit, needs: [Need], visit: Size) -> Int {
   }
 
   slot
+}
+
+fn last_allowed(slot: Int, day: VisitDay?) -> Int {
+  if day is some(named) { slots.back_to_day(slot, named) } else { slot }
 }
 
 // Work that's done early by a part of its interval costs that part of its labor again. The result

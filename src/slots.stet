@@ -14,6 +14,9 @@ const per_month = 28
 pub type Slot = Int where -719_528 <= it <= last
 pub const last = 120_000 * per_month
 
+// A day that every month has.
+pub type VisitDay = Int where 1 <= it <= per_month
+
 pub table per(unit: Unit) -> Int {
   :days   => 1
   :months => per_month
@@ -28,6 +31,11 @@ pub fn on_or_before(date: Date, unit: Unit) -> Slot {
 
 pub fn on_or_after(date: Date, unit: Unit) -> Slot {
   on_or_before(date, unit) + if unit is :months and date.day > per_month { 1 } else { 0 }
+}
+
+// In a plan in months, returns the last slot up to this one that's on that day of its month.
+pub fn back_to_day(slot: Int, day: VisitDay) -> Int {
+  slot - (slot - (day - 1)).floor_mod(per_month)
 }
 
 pub fn date_of(slot: Slot, unit: Unit) -> Date {
