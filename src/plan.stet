@@ -7,7 +7,7 @@ import ./given { GivenLevels }
 import ./interval { Interval, Unit }
 import ./levels { LevelLimit, Levels, Work }
 import ./promises
-import ./slots
+import ./slots { VisitDay }
 import ./task { Task }
 
 // `number` is what the crews call this level. `first_visit` is the number, in the cycle, of the
@@ -29,6 +29,7 @@ pub data Terms {
   has_months: Bool = true,
   visit_minutes: VisitMinutes = 0,  // Each visit takes this long, on top of its tasks.
   given: GivenLevels? = none,       // Without these, each transmitter's levels are chosen for it.
+  visit_day: VisitDay? = none,      // Plans in months keep to this day, if their tasks can wait.
 }
   where given is not some(own)
     or (own.nested.intervals.size <= max_levels and (has_months or own.unit is :days))
@@ -92,7 +93,8 @@ pub fn make(tasks: [Task], terms: Terms) -> Plan {
 
   prove every count in nested.intervals { unit is :days or count <= interval.max_months }
   carried = needs(placements, nested.intervals.size, unit, start, terms.visit_minutes)
-  first = entry.choose(nested, unit, carried, slots.on_or_after(start, unit))
+  day = visit_day_for(tasks, unit, terms)
+  first = entry.choose(nested, unit, carried, slots.on_or_after(start, unit), day)
   services = List.filled_by(nested.intervals.size, level => {
     service_at(nested, unit, level, number_of(nested, level, terms), first)
   })
@@ -140,6 +142,22 @@ fn suits_months(task: Task, start: Date) -> Bool {
 // once.
 fn can_start_in_months(task: Task, start: Date) -> Bool {
   slots.on_or_after(start, :months) <= slots.on_or_before(task.deadline(start), :months)
+}
+
+// Due dates come before the visit day. A transmitter with a task that can't wait for it is planned
+// as if none had been named.
+fn visit_day_for(tasks: [Task], unit: Unit, terms: Terms) -> VisitDay? {
+  day = try terms.visit_day
+  if unit is :months and tasks.all(task => can_wait_for(task, day, terms.start)) {
+    day
+  } else {
+    none
+  }
+}
+
+fn can_wait_for(task: Task, day: VisitDay, start: Date) -> Bool {
+  slots.on_or_after(start, :months)
+    <= slots.back_to_day(slots.on_or_before(task.deadline(start), :months), day)
 }
 
 fn levels_for(tasks: [Task], unit: Unit, terms: Terms) -> Levels {

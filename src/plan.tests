@@ -4,8 +4,8 @@ fn due_on(interval: Str, due: Str) -> Task {
   Task { name: interval, interval: span(interval), due: Date.parse(due), minutes: 60 }
 }
 
-fn outline(tasks: [Task], start: Str = "2027-02-01") -> Text {
-  plan = make(tasks, Terms { start: date(start), max_levels: 4 })
+fn outline(tasks: [Task], start: Str = "2027-02-01", visit_day: VisitDay? = none) -> Text {
+  plan = make(tasks, Terms { start: date(start), max_levels: 4, visit_day })
   services = plan.services.map(service => "{service.interval} from {service.first_date}")
   "visit {plan.services[0].first_visit}/{plan.cycle_length}: {services.join(", ")}"
 }
@@ -40,6 +40,38 @@ test "a plan in months has no visit after the 28th" {
     == "visit 1/1: 3 months from 2027-02-01"
   expect outline([due_on("3m", "2027-01-31")], "2027-01-29") == "visit 1/1: 89 days from 2027-01-31"
   expect outline([due_on("1m", "")], "9999-12-31") == "visit 1/1: 28 days from 9999-12-31"
+}
+
+test "a plan in months starts on the last visit day that's in time" {
+  expect outline([due_on("3m", "2027-03-19")], visit_day: 19)
+    == "visit 1/1: 3 months from 2027-03-19"
+  expect outline([due_on("3m", "2027-03-19")], visit_day: 20)
+    == "visit 1/1: 3 months from 2027-02-20"
+  expect outline([due_on("3m", "2027-03-31")], visit_day: 28)
+    == "visit 1/1: 3 months from 2027-03-28"
+  expect outline([due_on("3m", "2028-01-01")], "2027-12-31", 1)
+    == "visit 1/1: 3 months from 2028-01-01"
+}
+
+test "a task that's due before the first visit day keeps its date" {
+  tasks = [due_on("1m", "2027-02-20"), due_on("3m", "2027-02-09")]
+  expect outline(tasks, visit_day: 10)
+    == "visit 3/3: 1 month from 2027-02-09, 3 months from 2027-02-09"
+  expect outline(tasks, "2027-02-06", 5) == outline(tasks, "2027-02-06")
+  expect outline(tasks, "2027-02-05", 5)
+    == "visit 3/3: 1 month from 2027-02-05, 3 months from 2027-02-05"
+}
+
+test "an overdue task is done on the start date, whether or not that's the visit day" {
+  expect outline([due_on("3m", each("", "2027-01-31"))], visit_day: each(1, 2, 28))
+    == "visit 1/1: 3 months from 2027-02-01"
+}
+
+test "a visit day may be outside the calendar" {
+  expect outline([due_on("1m", "9999-12-31")], "9999-12-20", 10)
+    == "visit 1/1: 1 month from 9999-12-28"
+  expect outline([due_on("1m", "0000-01-05")], "0000-01-01", 10)
+    == "visit 1/1: 1 month from 0000-01-05"
 }
 
 fn outline_on(list: Str, tasks: [Task]) -> Text {
@@ -198,5 +230,52 @@ fn expect_least_early_labor(plan: Plan, terms: Terms) {
         expect labor > least - 1e-8
       }
     }
+  }
+}
+
+// Tries every visit of the cycle on every such day, and returns the best that makes no task late.
+fn model_start_on(day: VisitDay, plan: Plan, terms: Terms) -> (Int, Date)? {
+  start = terms.start
+  dates =
+    (start.through(plan.placements[0].task.due else start) + [start]).filter(on => on.day == day)
+  var best: (Int, Date)? = none, least = F64.infinity()
+  for number in 1..=plan.cycle_length {
+    for first in dates {
+      labor = model_early_labor(plan, terms, first, number) else continue
+      if labor < least - 1e-8 {
+        best = (number, first)
+        least = labor
+      }
+    }
+  }
+
+  best
+}
+
+test "a visit day changes only the starting point, to the best on that day" (
+  samples: Samples,
+  offset: Offset,
+  day: VisitDay,
+) {
+  // Every task can wait for a visit day that's the start date.
+  drawn = start_at(offset)
+  start = each(drawn, Date { ..drawn, day })
+  given = each(none, some(given_levels("1m,2m,6m")))
+  without = Terms { start, max_levels: 3, visit_minutes: each(0, 240), given }
+  terms = Terms { ..without, visit_day: day }
+  tasks = tasks_of(samples, start, each(false, true))
+    .filter(task => terms.has_level_for(task) and terms.starts_in_time_for(task))
+  if tasks.is_empty() { return }
+
+  (plan, usual) = (make(tasks, terms), make(tasks, without))
+  expect_no_task_waits(plan, tasks, start)
+  if usual.services[0].interval.unit is :months
+      and model_start_on(day, usual, terms) is some(best) {
+    expect (plan.services[0].first_visit, plan.services[0].first_date) == best
+    expect plan.placements == usual.placements
+    expect plan.services.map(own => (own.number, own.interval))
+      == usual.services.map(own => (own.number, own.interval))
+  } else {
+    expect plan == usual
   }
 }
