@@ -44,6 +44,14 @@ fn plan_parts(made: Plan, terms: Terms) -> List<Text> {
     )
   }
 
+  if terms.visit_day is some(day)
+      and first.interval.unit is :months
+      and first.first_date.day != day {
+    parts.push(
+      "These visits aren't on day {day} of the month, since work is overdue or due before the first such day."
+    )
+  }
+
   if not shortened(made).is_empty() { parts.push(shortened_table(made, start)) }
   parts + [labor_lines(plan_labor(made, terms))]
 }

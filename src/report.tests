@@ -1,6 +1,7 @@
 // The report has no proof, so these compare it with the plans that it was made from.
 import ./helpers { date, given_levels, span }
 import ./interval { Interval }
+import ./slots { VisitDay }
 import ./task { Condition, Transmitter }
 
 table Period | written: Str | days: F64 {
@@ -277,4 +278,31 @@ test "tabs and line breaks show as spaces, with the columns in line" (pieces: Li
   report = report_with(typed)
   expect report == report_with(shown)
   expect report.count("({shown})") == 6
+}
+
+test "a visit day keeps the yearly labor, and a plan that can't keep to it says why" (
+  sites: Sites,
+  day: VisitDay,
+) {
+  without = each(
+    Terms { start: date("2027-02-01"), max_levels: 3, visit_minutes: 90 },
+    Scheme.monthly.terms(),
+  )
+  terms = Terms { ..without, visit_day: day }
+  conversions = converted(sites, terms)
+  (report, usual) = (text(conversions, terms), text(converted(sites, without), without))
+  for at, site in sites {
+    made = conversions[at].plan else continue
+    (lines, usual_lines) = (lines_under("Site {at}", report), lines_under("Site {at}", usual))
+    expect lines.filter(line => line.starts_with("Extra labor"))
+      == usual_lines.filter(line => line.starts_with("Extra labor"))
+
+    planned = site.jobs.filter(job => terms.given is none or Scheme.monthly.number_for(job) > 0)
+    expect_hours(lines, model_hours(Site { ..site, jobs: planned }, made, terms))
+
+    // The start is on the 1st, so the first visit day is `day - 1` days away.
+    is_missed =
+      made.services[0].interval.unit is :months and planned.any(job => job.due.days_left < day - 1)
+    expect lines.any(line => line.starts_with("These visits aren't on day {day} ")) == is_missed
+  }
 }
