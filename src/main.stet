@@ -4,11 +4,12 @@ import io
 import system
 import time { Date }
 import ./conversion { Conversion, StartsTooLate }
-import ./given
+import ./given { GivenLevels }
 import ./levels { LevelLimit }
 import ./plan { Terms, VisitMinutes }
 import ./plan_file
 import ./report
+import ./slots { VisitDay }
 import ./task { Transmitter }
 import ./task_list
 
@@ -20,6 +21,7 @@ data Options {
   levels: LevelLimit = 4,           // the most levels that a transmitter may have
   intervals: Text?,                 // the levels for every transmitter, such as 1m,3m,1y,3y
   visit_minutes: VisitMinutes = 0,  // the travel and setup for each visit
+  visit_day: VisitDay?,             // the day on which plans in months have their visits
   days_only: Bool,                  // never plan in calendar months
   out: cli.File?,                   // also write the plans to this file, as CSV
 }
@@ -30,6 +32,8 @@ Options is cli.Cli {
 
 type Failure =
   | bad_intervals(given.BadList)
+  | visit_day_with_days_only
+  | visit_day_with_levels_in_days
   | refused(task_list.Refused)
   | starts_too_late(StartsTooLate)
   | read_failed(io.Error)
@@ -44,6 +48,7 @@ spec fn are_as_asked(terms: Terms, options: Options) -> Bool {
     and terms.max_levels == options.levels
     and terms.has_months == not options.days_only
     and terms.visit_minutes == options.visit_minutes
+    and terms.visit_day == options.visit_day
     and if options.intervals is some(list) {
       terms.given is some(own) and own.are_read_from(list)
     } else {
@@ -90,7 +95,7 @@ fn run(options: Options) {
     any report.text(_, _) returned shown { io.printed() == shown.bytes }
   }
 
-  terms = terms_of(options) catch e { fail Failure.bad_intervals(e) }
+  terms = terms_of(options)
   text = io.read_text(options.tasks.path()) catch e { fail Failure.read_failed(e) }
   transmitters = task_list.parse(text, options.start) catch e { fail Failure.refused(e) }
   conversions = transmitters.map(each => conversion.convert(each, terms)) catch e {
@@ -107,16 +112,22 @@ fn terms_of(options: Options) -> Terms {
   claim if succeeds { are_as_asked(result, options) }
 
   has_months = not options.days_only
+  has_visit_day = options.visit_day is not none
+  if has_visit_day and not has_months { fail Failure.visit_day_with_days_only }
+  own: GivenLevels? = if options.intervals is some(list) {
+    given.parse(list, options.levels, has_months) catch e { fail Failure.bad_intervals(e) }
+  } else {
+    none
+  }
+
+  if has_visit_day and own?.unit == :days { fail Failure.visit_day_with_levels_in_days }
   Terms {
     start: options.start,
     max_levels: options.levels,
     has_months,
     visit_minutes: options.visit_minutes,
-    given: if options.intervals is some(list) {
-      given.parse(list, options.levels, has_months)
-    } else {
-      none
-    },
+    given: own,
+    visit_day: options.visit_day,
   }
 }
 
@@ -148,11 +159,20 @@ fn refuse_intervals(reason: Str) -> u8 {
   io.report(2, "service-levels: --intervals: {system.unquoted_line(reason)}")
 }
 
+fn refuse_visit_day(other: Str) -> u8 {
+  io.report(
+    2,
+    "service-levels: --visit-day: no plan is in months with {system.unquoted_line(other)}",
+  )
+}
+
 fn main() -> u8 {
   options = cli.read<Options>("service-levels") catch e { return cli.report(e) }
   run(options) catch failure {
     return match failure {
       :bad_intervals(bad) => refuse_intervals(bad.reason())
+      :visit_day_with_days_only => refuse_visit_day("--days-only")
+      :visit_day_with_levels_in_days => refuse_visit_day("--intervals in days or weeks")
       :refused(refused) => report_problems(options.tasks, refused.problems)
       :starts_too_late(late) => refuse_intervals(report.on_one_line(late.reason()))
       :read_failed(e) => io.report(2, "service-levels: {e}")

@@ -572,3 +572,255 @@ test "the totals count too frequent tasks even if there are none" with scenarios
     expect printed.contains(" shortened)\n  Too frequent for any level: 0\n")
   })
 }
+
+test "given levels have their visits on the visit day" with scenarios {
+  rows = "Ridge FM,Change air filters,1 month,2027-01-18,30,\n"
+    + "Ridge FM,Check dehydrator,3 months,2026-12-22,20,\n"
+    + "Ridge FM,Clean PA cavity,1 year,2026-09-25,240,\n"
+    + "Ridge TV,Log meter readings,1 week,2027-01-29,15,\n"
+    + "Ridge TV,Check coolant level,3 months,2027-01-06,40,\n"
+    + "Ridge TV,Tighten connections,1 year,2026-10-14,180,\n"
+  report = """
+    Ridge FM
+      Start on 2027-02-10 with visit 5 of 12 in the cycle.
+
+      Level  Every      First on    At visit
+      1      1 month    2027-02-10  5
+      2      3 months   2027-03-10  6
+      3      12 months  2027-09-10  12
+
+      Task                In levels  First on    Was due
+      Change air filters  1-3        2027-02-10  2027-02-18
+      Check dehydrator    2-3        2027-03-10  2027-03-22
+      Clean PA cavity     3          2027-09-10  2027-09-25
+
+      Extra labor: 0.00 hours a year (from 11.33 to 11.33)
+      Work brought forward: 0.34 hours, once
+
+    Ridge TV
+      Start on 2027-03-10 with visit 2 of 4 in the cycle.
+
+      Level  Every      First on    At visit
+      2      3 months   2027-03-10  2
+      3      12 months  2027-09-10  4
+
+      Task                 In levels  First on    Was due
+      Check coolant level  2-3        2027-03-10  2027-04-06
+      Tighten connections  3          2027-09-10  2027-10-14
+
+      Extra labor: 0.00 hours a year (from 5.67 to 5.67)
+      Work brought forward: 0.48 hours, once
+
+      Too frequent for any level  Every   Next due    Hours a year
+      Log meter readings          7 days  2027-02-05         13.04
+
+    Total for 2 transmitters
+      Tasks planned: 5 (0 overdue, 0 shortened)
+      Too frequent for any level: 1
+      Conditions that can't be expressed: 0
+      Extra labor: 0.00 hours a year (from 17.00 to 17.00)
+      Work brought forward: 0.82 hours, once
+
+    """
+  with_tool(() => {
+    expect run_from("2027-02-01", rows, "--intervals 1m,3m,1y --visit-day 10 --out plan.csv")
+      == CommandResult { stdout: report }
+    saved = read_file("plan.csv") else panic("the plan was saved")
+    expect saved.lines()[1..] == [
+      "Ridge FM,2027-02-10,5,12,1,1,months,2027-02-10,Change air filters,30",
+      "Ridge FM,2027-02-10,5,12,2,3,months,2027-03-10,Check dehydrator,20",
+      "Ridge FM,2027-02-10,5,12,3,12,months,2027-09-10,Clean PA cavity,240",
+      "Ridge TV,2027-03-10,2,4,2,3,months,2027-03-10,Check coolant level,40",
+      "Ridge TV,2027-03-10,2,4,3,12,months,2027-09-10,Tighten connections,180",
+    ]
+  })
+}
+
+test "the visit day can change which visit the plan starts with" with scenarios {
+  rows = "Valley AM,Change air filters,1 month,2027-01-24,30,\n"
+    + "Valley AM,Grease blower bearings,3 months,2027-01-09,90,\n"
+  report = """
+    Valley AM
+      Start on 2027-02-15 with visit 2 of 3 in the cycle.
+
+      Level  Every     First on    At visit
+      1      1 month   2027-02-15  2
+      2      3 months  2027-03-15  3
+
+      Task                    In levels  First on    Was due
+      Change air filters      1-2        2027-02-15  2027-02-24
+      Grease blower bearings  2          2027-03-15  2027-04-09
+
+      Extra labor: 0.00 hours a year (from 12.00 to 12.00)
+      Work brought forward: 0.56 hours, once
+
+    Total for 1 transmitter
+      Tasks planned: 2 (0 overdue, 0 shortened)
+      Conditions that can't be expressed: 0
+      Extra labor: 0.00 hours a year (from 12.00 to 12.00)
+      Work brought forward: 0.56 hours, once
+
+    """
+  with_tool(() => {
+    expect run_from("2027-02-01", rows, "--visit-day 15") == CommandResult { stdout: report }
+  })
+}
+
+test "a start after the 28th waits for the visit day, with travel counted" with scenarios {
+  rows = "Harbor TV,Check dehydrator,3 months,2026-12-05,20,\n"
+    + "Harbor TV,Clean PA cavity,1 year,2026-08-31,240,\n"
+  report = """
+    Harbor TV
+      Start on 2027-03-05 with visit 3 of 4 in the cycle.
+
+      Level  Every      First on    At visit
+      1      3 months   2027-03-05  3
+      2      12 months  2027-06-05  4
+
+      Task              In levels  First on    Was due
+      Check dehydrator  1-2        2027-03-05  2027-03-05
+      Clean PA cavity   2          2027-06-05  2027-08-31
+
+      Extra labor: 0.00 hours a year (from 13.33 to 13.33)
+      Work brought forward: 0.95 hours, once
+
+    Total for 1 transmitter
+      Tasks planned: 2 (0 overdue, 0 shortened)
+      Conditions that can't be expressed: 0
+      Extra labor: 0.00 hours a year (from 13.33 to 13.33)
+      Work brought forward: 0.95 hours, once
+
+    """
+  with_tool(() => {
+    expect run_from("2027-01-30", rows, "--visit-minutes 120 --visit-day 5")
+      == CommandResult { stdout: report }
+  })
+}
+
+test "the visit day can be the start date and a due date" with scenarios {
+  rows = "Mesa FM,Exercise generator,1 month,2027-02-28,45,\n"
+    + "Mesa FM,Inspect tower lights,6 months,2026-12-31,60,lamp alarm\n"
+  report = """
+    Mesa FM
+      Start on 2027-03-28 with visit 3 of 6 in the cycle.
+
+      Level  Every     First on    At visit
+      1      1 month   2027-03-28  3
+      2      6 months  2027-06-28  6
+
+      Task                  In levels  First on    Was due
+      Exercise generator    1-2        2027-03-28  2027-03-28
+      Inspect tower lights  2          2027-06-28  2027-06-30
+
+      Extra labor: 0.00 hours a year (from 11.00 to 11.00)
+      Work brought forward: 0.01 hours, once
+
+      Can't be expressed    Condition   In the plan
+      Inspect tower lights  lamp alarm  by its interval only
+
+    Total for 1 transmitter
+      Tasks planned: 2 (0 overdue, 0 shortened)
+      Conditions that can't be expressed: 1
+      Extra labor: 0.00 hours a year (from 11.00 to 11.00)
+      Work brought forward: 0.01 hours, once
+
+    """
+  with_tool(() => {
+    expect run_from("2027-03-28", rows, "--visit-day 28") == CommandResult { stdout: report }
+  })
+}
+
+test "the visit day leaves a plan in days as it is" with scenarios {
+  rows = "Butte AM,Check dehydrator,3 months,2026-12-19,20,\n"
+    + "Canyon FM,Change air filters,4 weeks,2027-01-20,30,\n"
+    + "Canyon FM,Grease blower bearings,12 weeks,2026-12-30,60,\n"
+  report = """
+    Butte AM
+      Start on 2027-03-01 with visit 1 of 1 in the cycle.
+
+      Level  Every     First on    At visit
+      1      3 months  2027-03-01  1
+
+      Task              In levels  First on    Was due
+      Check dehydrator  1          2027-03-01  2027-03-19
+
+      Extra labor: 0.00 hours a year (from 1.33 to 1.33)
+      Work brought forward: 0.07 hours, once
+
+    Canyon FM
+      Start on 2027-02-17 with visit 2 of 3 in the cycle.
+
+      Level  Every    First on    At visit
+      1      28 days  2027-02-17  2
+      2      84 days  2027-03-17  3
+
+      Task                    In levels  First on    Was due
+      Change air filters      1-2        2027-02-17  2027-02-17
+      Grease blower bearings  2          2027-03-17  2027-03-24
+
+      Extra labor: 0.00 hours a year (from 10.87 to 10.87)
+      Work brought forward: 0.08 hours, once
+
+    Total for 2 transmitters
+      Tasks planned: 3 (0 overdue, 0 shortened)
+      Conditions that can't be expressed: 0
+      Extra labor: 0.00 hours a year (from 12.20 to 12.20)
+      Work brought forward: 0.15 hours, once
+
+    """
+  with_tool(() => {
+    expect run_from("2027-02-01", rows, "--visit-day 1") == CommandResult { stdout: report }
+  })
+}
+
+test "a visit day that can't be used is refused, and nothing is saved" with scenarios {
+  rows = "Valley AM,Change air filters,1 month,2027-01-24,30,\n"
+    + "Valley AM,Grease blower bearings,3 months,2027-01-09,90,\n"
+  days_only = "service-levels: --visit-day: no plan is in months with --days-only\n"
+  in_days = "service-levels: --visit-day: no plan is in months with --intervals in days or weeks\n"
+  with_tool(() => {
+    for day in ["29", "0", "-3", "1.5", "tenth", "''", "99999999999999999999"] {
+      refused = run_on(rows, "--out plan.csv --visit-day {day}")
+      expect refused.exit_code == 2 and refused.stdout == ""
+      expect refused.stderr.lines()[0].contains("--visit-day")
+    }
+
+    cases: List<(Str, Str)> = [
+      ("--days-only", days_only),
+      ("--days-only --intervals 1m,3m", days_only),
+      ("--intervals 4w,12w", in_days),
+      ("--intervals 30d", in_days),
+    ]
+
+    for (options, stderr) in cases {
+      expect run_on(rows, "--out plan.csv {options} --visit-day 10")
+        == CommandResult { exit_code: 2, stderr }
+    }
+
+    expect read_file("plan.csv") is none
+  })
+}
+
+test "only the transmitters whose work can't wait are off the visit day" with scenarios {
+  rows = "Soon,Fan,3m,2026-11-09,5,\nLate,Fan,3m,2026-10-20,5,\nEasy,Fan,3m,2026-11-12,5,\n"
+  why = "\n  These visits aren't on day 10 of the month, since work is overdue or due before the first such day.\n"
+  with_tool(() => {
+    ran = run_on(rows, "--visit-day 10 --out plan.csv {each("", "--intervals 3m")}")
+    expect ran.exit_code == 0 and ran.stdout.count(why) == 2
+    saved = read_file("plan.csv") else panic("the plan was saved")
+    expect saved.lines()[1..] == [
+      "Soon,2027-02-09,1,1,1,3,months,2027-02-09,Fan,5",
+      "Late,2027-02-01,1,1,1,3,months,2027-02-01,Fan,5",
+      "Easy,2027-02-10,1,1,1,3,months,2027-02-10,Fan,5",
+    ]
+  })
+}
+
+test "a visit day doesn't change what a start after the 28th does to work that's due"
+    with scenarios {
+  with_tool(() => {
+    options = each("", "--intervals 3m")
+    expect run_from("2027-01-29", "N,Fan,3m,,5,\n", "{options} --visit-day 10")
+      == run_from("2027-01-29", "N,Fan,3m,,5,\n", options)
+  })
+}
