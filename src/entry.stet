@@ -36,6 +36,7 @@ pub fn choose(
   claim never panics
   claim 1 <= result.visit <= cycle.length(levels)
   claim result.slot >= start and is_in_time(levels, unit, needs, result.visit, result.slot)
+  claim if day is some(named) { result.slot % slots.per(:months) + 1 == named }
 
   // The last visit of the cycle does every level at once, so some entry is always in time.
   prove every level in 0..needs.size { delay(levels, unit, level, cycle.length(levels)) == 0 } by {

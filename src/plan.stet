@@ -64,10 +64,23 @@ pub fn make(tasks: [Task], terms: Terms) -> Plan {
   claim promises.skips_no_service(result)
   claim terms.has_months or promises.counts_only_days(result)
   claim promises.keeps_months_to_the_28th(result)
+  claim promises.keeps_to_the_visit_day(result, tasks, terms)
   claim promises.never_leaves_a_task_waiting(result) by { every_task_comes_round_in_time(result) }
   claim promises.numbers_its_levels(result, terms)
   claim promises.uses_the_largest_levels_that_fit(result, terms)
   claim promises.has_no_empty_level(result)
+
+  // The levels are settled before the visit day is looked at, so it can't change them.
+  spec settled_unit = unit_for(tasks, terms)
+  claim if levels_for(tasks, settled_unit, terms) returns settled {
+    result.cycle_length == cycle.length(settled)
+      and result.services.size == settled.intervals.size
+      and every level, service in result.services {
+        service.interval.count == settled.intervals[level]
+          and service.interval.unit == settled_unit
+          and service.number == number_of(settled, level, terms)
+      }
+  }
 
   start = terms.start
   unit = unit_for(tasks, terms)
@@ -147,6 +160,13 @@ fn can_start_in_months(task: Task, start: Date) -> Bool {
 // Due dates come before the visit day. A transmitter with a task that can't wait for it is planned
 // as if none had been named.
 fn visit_day_for(tasks: [Task], unit: Unit, terms: Terms) -> VisitDay? {
+  claim never panics
+  claim result is none or (result == terms.visit_day and unit is :months)
+  claim if terms.visit_day is some(day) and unit is :months {
+    (result is none)
+      == any task in tasks { promises.is_due_before_the_visit_day(task, day, terms.start) }
+  }
+
   day = try terms.visit_day
   if unit is :months and tasks.all(task => can_wait_for(task, day, terms.start)) {
     day
@@ -156,6 +176,8 @@ fn visit_day_for(tasks: [Task], unit: Unit, terms: Terms) -> VisitDay? {
 }
 
 fn can_wait_for(task: Task, day: VisitDay, start: Date) -> Bool {
+  claim result == not promises.is_due_before_the_visit_day(task, day, start)
+
   slots.on_or_after(start, :months)
     <= slots.back_to_day(slots.on_or_before(task.deadline(start), :months), day)
 }
@@ -309,6 +331,60 @@ fn needs(
   }
 
   found
+}
+
+// These two compare a plan with the one that's made without a visit day, on the same terms
+// otherwise.
+pub proof fn visit_day_changes_no_level(tasks: [Task], terms: Terms) {
+  spec without = Terms { ..terms, visit_day: none }
+
+  require tasks.size >= 1
+  require every task in tasks { terms.has_level_for(task) and terms.starts_in_time_for(task) }
+
+  claim if make(tasks, terms) returns made and make(tasks, without) returns usual {
+    promises.have_the_same_levels(made, usual)
+  }
+
+  levels_ignore_the_visit_day(tasks, terms)
+}
+
+pub proof fn visit_day_leaves_other_plans_alone(tasks: [Task], terms: Terms) {
+  spec without = Terms { ..terms, visit_day: none }
+
+  require tasks.size >= 1
+  require every task in tasks { terms.has_level_for(task) and terms.starts_in_time_for(task) }
+
+  claim if make(tasks, terms) returns made and make(tasks, without) returns usual {
+    promises.takes_the_visit_day(usual, tasks, terms) or made == usual
+  }
+
+  levels_ignore_the_visit_day(tasks, terms)
+  visit_day_changes_no_level(tasks, terms)
+  spec unit = unit_for(tasks, terms)
+  prove visit_day_for(tasks, unit, without) is none
+  if visit_day_for(tasks, unit, terms) is none {
+    prove if make(tasks, terms) returns made and make(tasks, without) returns usual {
+      made.services == usual.services
+    }
+  } else {
+    prove if make(tasks, without) returns usual {
+      promises.takes_the_visit_day(usual, tasks, terms)
+    }
+  }
+}
+
+proof fn levels_ignore_the_visit_day(tasks: [Task], terms: Terms) {
+  spec without = Terms { ..terms, visit_day: none }
+  spec unit = unit_for(tasks, terms)
+
+  require tasks.size >= 1
+  require every task in tasks { terms.has_level_for(task) and terms.starts_in_time_for(task) }
+
+  claim unit_for(tasks, without) == unit
+  claim if levels_for(tasks, unit, terms) returns nested
+      and levels_for(tasks, unit, without) returns other {
+    identical(nested, other)
+  }
 }
 
 proof fn every_task_comes_round_in_time(plan: Plan) {

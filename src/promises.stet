@@ -22,6 +22,15 @@ pub spec fn is_due_before_any_visit(task: Task, terms: Terms) -> Bool {
     and (task.due is not some(due) or due.year * 12 + due.month <= start.year * 12 + start.month)
 }
 
+// The task has to be done before the first date, from the start on, that's on this day of a month.
+pub spec fn is_due_before_the_visit_day(task: Task, day: Int, start: Date) -> Bool {
+  first_month = start.year * 12 + start.month + if start.day > day { 1 } else { 0 }
+  due = task.due else return start.day != day
+  if due < start { return start.day != day }
+  month = due.year * 12 + due.month
+  month < first_month or (month == first_month and due.day < day)
+}
+
 // This is what a plan carries with it, as far as the plan file.
 pub spec fn are_all_kept(plan: Plan, tasks: [Task], terms: Terms) -> Bool {
   opaque
@@ -35,6 +44,7 @@ pub spec fn are_all_kept(plan: Plan, tasks: [Task], terms: Terms) -> Bool {
     and skips_no_service(plan)
     and (terms.has_months or counts_only_days(plan))
     and keeps_months_to_the_28th(plan)
+    and keeps_to_the_visit_day(plan, tasks, terms)
     and never_leaves_a_task_waiting(plan)
     and numbers_its_levels(plan, terms)
     and uses_the_largest_levels_that_fit(plan, terms)
@@ -151,6 +161,37 @@ pub spec fn keeps_months_to_the_28th(plan: Plan) -> Bool {
   every service in plan.services {
     if service.interval.unit is :months { service.first_date.day <= 28 }
   }
+}
+
+// A plan in months has every visit on the day that was named, unless a task can't wait for it.
+pub spec fn keeps_to_the_visit_day(plan: Plan, tasks: [Task], terms: Terms) -> Bool {
+  day = terms.visit_day else return true
+  smallest = plan.services.first() else return false
+  not takes_the_visit_day(plan, tasks, terms) or is_always_on(smallest, day)
+}
+
+pub spec fn takes_the_visit_day(plan: Plan, tasks: [Task], terms: Terms) -> Bool {
+  terms.visit_day is some(day)
+    and plan.services.first() is some(smallest)
+    and smallest.interval.unit is :months
+    and every task in tasks { not is_due_before_the_visit_day(task, day, terms.start) }
+}
+
+pub spec fn is_always_on(smallest: Service, day: Int) -> Bool {
+  opaque
+  smallest.first_date.day == day and every visit: Int {
+    if date_of_visit(smallest, visit) is some(date) { date.day == day }
+  }
+}
+
+// The plans may differ in their dates and visit numbers, but in nothing else.
+pub spec fn have_the_same_levels(plan: Plan, other: Plan) -> Bool {
+  plan.placements == other.placements
+    and plan.cycle_length == other.cycle_length
+    and plan.services.size == other.services.size
+    and every i, service in plan.services {
+      service.number == other.services[i].number and service.interval == other.services[i].interval
+    }
 }
 
 // However long the plan runs, each time that a task is done there's a later visit that does it
