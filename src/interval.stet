@@ -166,6 +166,8 @@ proof fn safe_months_end_first(days: Count, months: Count, done: Date) {
   limit = calendar.later(done, days, :days) else return
   spec passed = (limit.year - done.year) * 12 + limit.month - done.month
   months_last_at_most(Date { ..done, day: 1 }, limit, passed / 12, passed % 12)
+
+  // Fewer months than the level's would be over too soon to reach the limit.
   prove if passed < months { fitting.most_days(passed + 1) <= fitting.most_days(months) }
 
   // So the limit is in a later month than the level's next date, or no earlier in the same one.

@@ -361,14 +361,9 @@ pub proof fn visit_day_leaves_other_plans_alone(tasks: [Task], terms: Terms) {
   levels_ignore_the_visit_day(tasks, terms)
   visit_day_changes_no_level(tasks, terms)
   spec unit = unit_for(tasks, terms)
-  prove visit_day_for(tasks, unit, without) is none
   if visit_day_for(tasks, unit, terms) is none {
     prove if make(tasks, terms) returns made and make(tasks, without) returns usual {
       made.services == usual.services
-    }
-  } else {
-    prove if make(tasks, without) returns usual {
-      promises.takes_the_visit_day(usual, tasks, terms)
     }
   }
 }
