@@ -36,3 +36,16 @@ doubling=$(awk 'BEGIN { for (days = 1; days <= 3652424; days *= 2) printf "%dd,"
 "$PROGRAM" long.csv --start 0000-01-01 --levels 22 --intervals "${doubling%,}" > report
 grep -q 'with visit 2097152 of 2097152 ' report
 grep -q '^  22  *2,097,152 days' report
+
+# The fleet on a visit day, which nothing that's planned is due before.
+"$PROGRAM" fleet.csv --start 2027-02-01 --intervals 1m,3m,1y,3y --visit-day 10 \
+  --out plan.csv > report
+[ "$(grep -c '^TX [0-9]*,[0-9-]*-10,.*,months,[0-9-]*-10,' plan.csv)" -eq 70000 ]
+
+# The longest cycle in months, on a visit day.
+awk -v header="$header" 'BEGIN {
+  print header
+  for (months = 1; months <= 119999; months *= 2) printf "TX,Task %d,%dm,0000-01-01,5,\n", months, months
+}' > months.csv
+"$PROGRAM" months.csv --start 0000-01-01 --levels 99 --visit-day 28 > report
+grep -q 'Start on 0000-01-28 with visit 1 of 65536 ' report
