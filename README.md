@@ -13,10 +13,11 @@ That prints [this report](examples/report.txt), with each transmitter's plan, it
 | `--levels N` | The most levels that a transmitter may have, 4 by default. |
 | `--intervals LIST` | [Your own levels](#giving-the-levels-yourself) for every transmitter, such as `1m,3m,1y,3y`. |
 | `--visit-minutes N` | Travel and setup for each visit, 0 by default. Set it for remote sites, or a plan may add trips to spare a long task. |
+| `--visit-day N` | [The day of the month](#one-day-of-the-month), from 1 to 28, for the visits of plans in months. |
 | `--days-only` | Never plan in calendar months. |
 | `--out PATH` | Also write the plans as CSV, replacing that file. It can't be a named pipe. |
 
-It exits with 1 if the list has mistakes, which it names by line, with 2 for a wrong command line, levels that can't be used or an unreadable file, and with 3 if the output couldn't be written. A closed pipe, as after `| head`, ends it quietly with 141.
+It exits with 1 if the list has mistakes, which it names by line, with 2 for a wrong command line, levels or a visit day that can't be used or an unreadable file, and with 3 if the output couldn't be written. A closed pipe, as after `| head`, ends it quietly with 141.
 
 ## The task list
 It's a CSV file in UTF-8, like [this one](examples/tasks.csv), with these six columns in any order.
@@ -61,6 +62,15 @@ The run is refused, with no report or plan file, if:
 - they're months, with `--days-only`;
 - they're months, the start is after the 28th, and a task that fits a level is overdue or due by that month's end. The message names the first such transmitter.
 
+## One day of the month
+    out/service-levels examples/fleet.csv --start 2027-02-01 --intervals 1m,3m,1y,3y --visit-day 1
+
+With `--visit-day N`, a plan in months has its visits on the Nth, whether its levels are chosen or given. It starts with the visit and the Nth that bring the least work forward, travel included, so that may be another visit of the cycle than without the option. The levels, the tasks in them and the yearly labor don't change. A plan in days is left as it is.
+
+**Due dates come first.** If a planned task is due before the first Nth on or after the start date, its transmitter is planned as it is without the option, and the report says so under its tasks. That goes for an overdue task too, which is done on the start date. If `--start` is itself on the Nth, every plan in months keeps to that day.
+
+The run is refused, with no report or plan file, if N isn't a whole number from 1 to 28, or if it comes with `--days-only` or with `--intervals` in days or weeks.
+
 ## What's proved
 These hold for every list that's accepted, from the text that's read to the plan file that's saved. [src/main.stet](src/main.stet) joins the parts, with the options that were given.
 
@@ -85,6 +95,12 @@ These hold for every list that's accepted, from the text that's read to the plan
 - A task is set aside as too frequent exactly if no level fits it, and is then not in the plan.
 - Planning refuses a transmitter exactly if the levels are months, the start is after the 28th, and a task that fits a level is overdue or due by that month's end.
 
+**With `--visit-day N`** ([plan](src/plan.stet) and [promises](src/promises.stet))
+- All of the above still holds.
+- A plan in months has every visit on the Nth, unless one of its tasks is due before the first Nth on or after the start date. An overdue task counts as due on the start date.
+- A plan with such a task, or one in days, is the same as without the option.
+- Any plan has the same levels as without it, with the same numbers, intervals, units and tasks.
+
 **The plan file** ([plan_file](src/plan_file.stet))
 - Read as CSV, it has the header, one row for each planned task, and nothing else. The row has that task's own transmitter, level number, interval and first date, and its transmitter's starting point.
 - A run with `--out` that succeeds has saved it there. Nothing is saved if the task list is refused, or if the system says that `--out` is the list itself.
@@ -93,9 +109,9 @@ These hold for every list that's accepted, from the text that's read to the plan
 - They take as given how an interval such as `2 weeks` is read, which spaces are trimmed and which names count as the same. Those are only tested.
 - A row is what CSV makes of the text. That stray quotes can't hide tasks inside another row's cell is only tested, for rows that have all their cells.
 - They don't say that a good list is accepted, blank rows and all, or which bad rows are refused and named. That's only tested.
-- The report is proved to be made from the same plans and conditions, and printed whole. What it says is only tested, against the plans and a model of the labor. That includes its level numbers, and its lists of too frequent tasks and of conditions that can't be expressed.
-- That the levels and the starting point are the cheapest is only tested, against searches of every choice, on small inputs.
-- Which `--intervals` lists are accepted or refused, and what a refusal says, are only tested.
+- The report is proved to be made from the same plans and conditions, and printed whole. What it says is only tested, against the plans and a model of the labor. That includes its level numbers, its lists of too frequent tasks and of conditions that can't be expressed, its note on a plan that's off the visit day, and that `--visit-day` doesn't change the yearly labor that it shows.
+- That the levels and the starting point are the cheapest, with or without a visit day, is only tested, against searches of every choice, on small inputs.
+- Which `--intervals` lists and visit days are accepted or refused, and what a refusal says, are only tested.
 - Reading the command line, the exit codes, and that a transmitter's name keeps its first spelling are only tested.
 - That a crash or a failing disk leaves the old plan file or the new one is only tested.
 - A crash in reading or writing isn't ruled out. Indexes and ranges there that aren't proved are checked at run time, and damaged lists are tested. The claims on reading assume that the library's text functions return.
