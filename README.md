@@ -72,15 +72,17 @@ With `--visit-day N`, a plan in months has its visits on the Nth, whether its le
 The run is refused, with no report or plan file, if N isn't a whole number from 1 to 28, or if it comes with `--days-only` or with `--intervals` in days or weeks.
 
 ## What's proved
-These hold for every list that's accepted, from the text that's read to the plan file that's saved. [src/main.stet](src/main.stet) joins the parts, with the options that were given.
+These hold for every list that's accepted, from the text that's read to the plan file that's saved, apart from [the gaps below](#where-the-proofs-stop). The claims in [src/main.stet](src/main.stet) join the parts.
 
 **Reading the list** ([sheet](src/sheet.stet), [fleet](src/fleet.stet), [row](src/row.stet))
-- Every row that has anything but white space in its cells has as many cells as the header, and becomes a task, a condition or both, of the one transmitter that it names. A transmitter has nothing but what its own rows say.
+- Every CSV row after the header becomes a task, a condition or both, of the one transmitter that it names. Only rows of white space are skipped, and no row is padded or cut to fit the header.
+- A transmitter has nothing but what its own rows say.
 - A task is due one interval after it was last done, or has no due date if that cell is empty.
 
 **Each plan** ([promises](src/promises.stet), which count dates by their own [calendar](src/calendar.stet))
 - Each task with an interval is in a level of its transmitter's plan, unless it's too frequent for the levels that you gave. The rest of this list is about the planned tasks.
-- Planning never crashes or hangs, given enough memory, and no level is without a task of its own.
+- Planning never crashes or hangs, given enough memory.
+- Every level has a task of its own. Unless you give the levels, they're numbered from 1 with no gaps.
 - No task's interval gets longer, from whichever date it's counted.
 - A task's first visit is never later than its old due date, unless that's before the start date.
 - Overdue tasks are in the very first visit, which is then on the start date.
@@ -90,29 +92,32 @@ These hold for every list that's accepted, from the text that's read to the plan
 - With `--days-only`, every level counts days.
 
 **With `--intervals`** ([given](src/given.stet), [conversion](src/conversion.stet), and [fitting](src/fitting.stet) for what fits)
-- On every transmitter, level N has the interval of your list's Nth item. Without the option, a plan's levels are numbered from 1 with no gaps.
+- On every transmitter, level N has the interval of your list's Nth item.
 - Each planned task is in the largest level of your list that fits it.
-- A task is set aside as too frequent exactly if no level fits it, and is then not in the plan.
-- Planning refuses a transmitter exactly if the levels are months, the start is after the 28th, and a task that fits a level is overdue or due by that month's end.
+- A task that fits no level is set aside as too frequent, and isn't in the plan. No other task is set aside.
+- The whole run is refused if the levels are months, the start is after the 28th, and a task that fits a level is overdue or due by that month's end. Planning fails for no other reason.
 
 **With `--visit-day N`** ([plan](src/plan.stet) and [promises](src/promises.stet))
 - All of the above still holds.
 - A plan in months has every visit on the Nth, unless one of its tasks is due before the first Nth on or after the start date. An overdue task counts as due on the start date.
-- A plan with such a task, or one in days, is the same as without the option.
-- Any plan has the same levels as without it, with the same numbers, intervals, units and tasks.
+
+These two are proved only for the step that plans one transmitter. That they hold for a whole run is only tested.
+- A plan in days, or one with a task that can't wait for the Nth, is the same as without `--visit-day`.
+- Every plan has the same levels as without it, with the same numbers, intervals, units and tasks.
 
 **The plan file** ([plan_file](src/plan_file.stet))
 - Read as CSV, it has the header, one row for each planned task, and nothing else. The row has that task's own transmitter, level number, interval and first date, and its transmitter's starting point.
-- A run with `--out` that succeeds has saved it there. Nothing is saved if the task list is refused, or if the system says that `--out` is the list itself.
+- A run with `--out` that succeeds has saved it there. Nothing is saved if the task list is refused, or if the operating system says that `--out` is the list itself.
 
 ### Where the proofs stop
-- They take as given how an interval such as `2 weeks` is read, which spaces are trimmed and which names count as the same. Those are only tested.
-- A row is what CSV makes of the text. That stray quotes can't hide tasks inside another row's cell is only tested, for rows that have all their cells.
-- They don't say that a good list is accepted, blank rows and all, or which bad rows are refused and named. That's only tested.
-- The report is proved to be made from the same plans and conditions, and printed whole. What it says is only tested, against the plans and a model of the labor. That includes its level numbers, its lists of too frequent tasks and of conditions that can't be expressed, its note on a plan that's off the visit day, and that `--visit-day` doesn't change the yearly labor that it shows.
-- That the levels and the starting point are the cheapest, with or without a visit day, is only tested, against searches of every choice, on small inputs.
+- **Stray quotes, such as ditto or inch marks, can lose tasks with no warning.** CSV reads all the lines between two quotes as one cell, so the proofs don't count them as rows. The check that refuses such a list is only tested, and [misses some](REVIEWS.md). If your list has such marks, compare its number of tasks with the report's totals.
+- How an interval such as `2 weeks` is read, which spaces are trimmed and which names count as the same are only tested.
+- That a good list is accepted, and which bad rows are refused and named, are only tested.
+- Everything that the report says, including its dates and labor figures, is only tested. It's proved just to be made from plans that keep the rules above, and to be printed whole.
+- The proofs keep work from being late, but don't limit how early it is, or how short the chosen levels are. That the levels and the starting point are the cheapest, with or without a visit day, is only tested, against searches of every choice, on small inputs.
+- That chosen levels count months when they can is only tested. `--visit-day` depends on that, since it leaves a plan in days alone.
 - Which `--intervals` lists and visit days are accepted or refused, and what a refusal says, are only tested.
 - Reading the command line, the exit codes, and that a transmitter's name keeps its first spelling are only tested.
 - That a crash or a failing disk leaves the old plan file or the new one is only tested.
-- A crash in reading or writing isn't ruled out. Indexes and ranges there that aren't proved are checked at run time, and damaged lists are tested. The claims on reading assume that the library's text functions return.
+- That reading the list and writing the results never crash or hang is only tested, on good and damaged lists.
 - The new system is assumed to run a plan as "Reading a plan" says.
