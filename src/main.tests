@@ -824,3 +824,64 @@ test "a visit day doesn't change what a start after the 28th does to work that's
       == run_from("2027-01-29", "N,Fan,3m,,5,\n", options)
   })
 }
+
+// The list has its own header. It's refused with just these problems, and nothing is saved.
+fn expect_refused(list: Str, problems: [Str]) {
+  write_file("in.csv", list)
+  expect run_command("in.csv --start 2027-02-01 --out plan.csv") == refused_with(problems)
+  expect read_file("plan.csv") is none
+}
+
+const stray_quote =
+  "a quoted cell seems to hold other rows, so remove the stray quote or the cell's line breaks"
+
+test "ditto marks don't lose a transmitter" with scenarios {
+  list = "{header.trim()},notes,crew\n"
+    + "Ridge FM,Change intake filter,3m,2027-01-15,30,if clogged,see manual,north\n"
+    + "Ridge FM,Change exhaust filter,3m,2027-01-15,30,\",\",\"\n"
+    + "Harbor TV,Check coolant,1m,2026-11-01,20,,see manual,south\n"
+    + "Harbor TV,Test interlocks,3m,2026-12-15,60,,\",east\n"
+  with_tool(() => expect_refused(list, ["3: {stray_quote}"]))
+}
+
+test "a stray quote on a short row doesn't hide the rows below it" with scenarios {
+  list = "{header}Ridge FM,\"Change air filter,1w,2027-01-15,30\n"
+    + "Harbor TV,Check coolant,1m,2026-11-01,20,\n"
+    + "Harbor TV,Test interlocks,3m,2026-12-15,60,\n"
+    + "Ridge FM,Inspect duct 6\",1y,2027-01-15,30,\n"
+  with_tool(() => expect_refused(list, ["2: {stray_quote}"]))
+}
+
+test "a wrapped row with one full-width line, or none, is planned" with scenarios {
+  rows = "Ridge FM,Change filter,1m,2027-01-15,30,\"Any of:\nVSWR, arc, heat, smoke, flow\"\n"
+    + "Ridge FM,\"Inspect\n6\"\" duct\",3m,2026-12-15,45,\n"
+  report = """
+    Ridge FM
+      Start on 2027-02-15 with visit 2 of 3 in the cycle.
+
+      Level  Every     First on    At visit
+      1      1 month   2027-02-15  2
+      2      3 months  2027-03-15  3
+
+      Task             In levels  First on    Was due
+      Change filter    1-2        2027-02-15  2027-02-15
+      Inspect 6" duct  2          2027-03-15  2027-03-15
+
+      Extra labor: 0.00 hours a year (from 9.00 to 9.00)
+      Work brought forward: 0.00 hours, once
+
+      Can't be expressed  Condition                             In the plan
+      Change filter       Any of: VSWR, arc, heat, smoke, flow  by its interval only
+
+    Total for 1 transmitter
+      Tasks planned: 2 (0 overdue, 0 shortened)
+      Too frequent for any level: 0
+      Conditions that can't be expressed: 1
+      Extra labor: 0.00 hours a year (from 9.00 to 9.00)
+      Work brought forward: 0.00 hours, once
+
+    """
+  with_tool(() => {
+    expect run_on(rows, "--intervals 1m,3m,1y") == CommandResult { stdout: report }
+  })
+}
