@@ -1,3 +1,4 @@
+import arrays
 import ./helpers { date, invisibles, spaces, span }
 import ./task { Condition, Task }
 
@@ -130,7 +131,7 @@ test "wherever quotes stray, a list is refused or has all its tasks" {
     "S,Pump,1m,,5,,",
     "S,Mast,1y,2027-01-01,5,,tall",
   ].map(line => {
-    cells: List<Text> = line.split(',').map(cell => copy cell)
+    cells = cells_of(line)
     cells[shift..] + cells[..shift]
   })
 
@@ -145,6 +146,80 @@ test "wherever quotes stray, a list is refused or has all its tasks" {
       expect found.sum(site => site.conditions.size) == 2
     }
   }
+}
+
+test "wherever ditto marks stand, a list is refused or has all its tasks" {
+  shift = each(0..8)
+  lines = [
+    "transmitter,task,interval,last_done,minutes,condition,notes,crew",
+    "N,Fan,7d,,5,noisy,spare,day",
+    "N,Tube,1y,,5,,,night",
+    "S,Pump,1m,,5,,spare,",
+    "S,Mast,1y,,5,,,",
+  ].map(line => cells_of(line))
+
+  // Each bit of `marks` is one of the last three cells of a row.
+  for marks in 0..4096 {
+    var marked = copy lines
+    for bit in 0..12 {
+      if ((marks >> bit) & 1) == 1 { marked[1 + bit / 3][5 + bit % 3] = "\"" }
+    }
+
+    text = marked.map(cells => (cells[shift..] + cells[..shift]).join(",")).join("\n")
+    found = parse(text, date("2027-02-01")) catch _ { continue }
+    expect found.map(site => site.tasks.size) == [2, 2]
+  }
+}
+
+fn cells_of(line: Str) -> List<Text> { line.split(',').map(cell => copy cell) }
+
+type SeparatorCount = Int where 0 <= it <= 8
+
+// Free text, by how many separators each of its lines has.
+data Wrapped { lines: List<SeparatorCount> } where lines.size <= 3
+
+fn Wrapped.text(self, separator: csv.Separator, ending: Str) -> Text {
+  @lines.map(count => "6\"{Char(separator)}".repeat(count)).join(ending)
+}
+
+fn as_csv(cells: [Text], shift: CellAt, separator: csv.Separator) -> Text {
+  var writer = csv.Writer.for_programs(separator)
+  writer.write_row(cells[shift..] + cells[..shift])
+  writer.take_text()
+}
+
+// This goes by the file's own lines, as README.md does, and knows nothing of quotes or cells.
+fn count_full_lines(written: Str, separator: csv.Separator, width: Int) -> Int {
+  written.lines().count(line => line.count("{Char(separator)}") + 1 >= width)
+}
+
+test "a wrapped row is refused just when two of its lines are full width" (
+  texts: [Wrapped; 4],
+  shift: CellAt,
+) {
+  separator: csv.Separator = each(',', ';', '\t', '|')
+  ending = each("\n", "\r\n")
+  [site, task, trigger, note] = arrays.map(texts, wrapped => wrapped.text(separator, ending))
+  written = as_csv(["N{site}", "Fan{task}", "7d", "", "5", trigger, note], shift, separator)
+  text = as_csv(cells_of("{header.trim()},notes"), shift, separator) + written
+  is_joined = count_full_lines(written, separator, 7) >= 2
+  expect refusal(text) == if is_joined { "2: {BadRow.stray_quote.message}" } else { "accepted" }
+}
+
+test "a wrapped header is refused just when two of its lines are full width" (
+  texts: [Wrapped; 2],
+  shift: CellAt,
+) {
+  separator: csv.Separator = each(',', ';', '\t', '|')
+  [notes, crew] = arrays.map(texts, wrapped => wrapped.text(separator, "\n"))
+  written = as_csv(["notes{notes}"] + cells_of(header.trim()) + ["crew{crew}"], shift, separator)
+  text = written + as_csv(cells_of("spare,N,Fan,7d,,5,,day"), shift, separator)
+  is_joined = count_full_lines(written, separator, 8) >= 2
+  expect refusal(text) == if is_joined { "1: {BadRow.stray_quote.message}" } else { "accepted" }
+}
+
+test "a blank row is skipped even if two of its lines are full width" {
+  expect refusal("{header},,\"\t\t\t\n\t\t\",,,\nN,Fan,7d,,5,\n".replace(",", "\t")) == "accepted"
 }
 
 test "a cell may have several lines, or many separators" {
