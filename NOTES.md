@@ -18,13 +18,15 @@
 12. With `--visit-day N`, a plan in months has all its visits on the Nth, unless rule 2 or 3 leaves no way to. It's then the same as without the option.
 13. `--visit-day` never changes a transmitter's levels, whether they count days or months, which level a task is in, or the yearly labor.
 14. A plan in days is the same with `--visit-day` as without it.
+15. Quotes never join two full-width lines, as README.md defines them, into one task, condition or header.
 
 ## Other rules
 - One bad row refuses the whole list, and nothing is written. Every bad row is named, in line order, but broken quoting or a CR with no LF outside quotes stops the reading.
 - A row of nothing but invisible characters, such as U+200B, isn't blank. It refuses the list, with its line number.
 - A last completion date after the start date is refused, and so is a task that's next due after the year 9999.
 - Cells may be separated by commas, semicolons, tabs or bars, whichever the header's six columns are. Headings may be in any case, and other columns are ignored.
-- A quoted cell may have several lines. But it's refused if, without its quotes, it would make two or more whole rows, since stray quotes may be hiding tasks. So is a heading of several lines with no row under it.
+- A line ends at LF or CR LF, both for line numbers and for the rule on quotes. A lone CR inside quotes doesn't end one.
+- A wrapped row with the wrong number of cells is refused for that, even if it also has two full-width lines.
 - `last_done` and `minutes` are ignored for a task that has no interval.
 - The new system can't add a one-off task to a visit. So an overdue task makes the first visit a service of its own level or a larger one.
 - An interval of centuries doesn't mean "never", and is planned like any other. The time grows with the longest interval: in days, 9,999 years take about a second for each transmitter.

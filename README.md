@@ -32,7 +32,13 @@ It's a CSV file in UTF-8, like [this one](examples/tasks.csv), with these six co
 
 After the header, a row whose cells are all empty or white space is skipped, however many it has, but it still counts in line numbers. Any other row needs as many cells as the header, and is never padded.
 
+A quoted cell may have several lines, but two stray quotes, such as ditto or inch marks, look just the same. So where a row or the header runs over several lines, each of them is split at every separator, quoted or not. A line is *full width* if it has at least as many pieces as the header has cells. If two or more are, the row or header is refused, by its first line. So is a wrapped heading with no row under it.
+
 Names are compared without case, surrounding spaces or the invisible characters U+00AD, U+200B, U+200E, U+200F, U+2060 and U+FEFF. Each run of white space, including tabs, line breaks and no-break spaces, then counts as one space, and an accented letter is the same whether it's stored as one character or two. Nothing more is guessed, so `TX1`, `TX-1` and `TX 1` are three transmitters. A transmitter keeps its first spelling. A name with nothing left is refused, and so is a second task of the same name on one transmitter.
+
+### Limits
+- **Stray quotes can still join lines of which fewer than two are full width,** and so lose a task with no warning. If your list has ditto or inch marks, compare its number of tasks with the report's totals.
+- A wrapped cell with many commas may be refused, though it's properly quoted. Take out its line breaks.
 
 ## Reading a plan
 Unless you give them, the levels are those that take the least labor a year, and each task goes into the largest level that comes round often enough. The visits of a cycle are numbered from 1, and the last is the largest service. With levels of 1, 3 and 12 months, visits 3, 6 and 9 are level 2, and visit 12 is level 3. The plan starts with the visit and the date that bring the least work forward.
@@ -110,7 +116,7 @@ These two are proved only for the step that plans one transmitter. That they hol
 - A run with `--out` that succeeds has saved it there. Nothing is saved if the task list is refused, or if the operating system says that `--out` is the list itself.
 
 ### Where the proofs stop
-- **Stray quotes, such as ditto or inch marks, can lose tasks with no warning.** CSV reads all the lines between two quotes as one cell, so the proofs don't count them as rows. The check that refuses such a list is only tested, and [misses some](REVIEWS.md). If your list has such marks, compare its number of tasks with the report's totals.
+- CSV reads all the lines between two quotes as one cell, so the proofs don't count them as rows. That quotes never join two full-width lines is only tested, and [they can join others](#limits).
 - How an interval such as `2 weeks` is read, which spaces are trimmed and which names count as the same are only tested.
 - That a good list is accepted, and which bad rows are refused and named, are only tested.
 - Everything that the report says, including its dates and labor figures, is only tested. It's proved just to be made from plans that keep the rules above, and to be printed whole.

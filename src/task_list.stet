@@ -34,7 +34,7 @@ pub fn parse(text: Str, start: Date) -> List<Transmitter> {
     var header = csv.named_reader(text, separator)
     proof csv.table_splits_at_first_record(header.names, csv.without_bom(text, true), separator)
     spec so_far = Sheet { separator, header: Line { cells: header.names }, lines: [] }
-    is_header_wrapped = header.names.any(name => name.has('\n'))
+    is_header_wrapped = is_wrapped(header.names)
     if hides_rows(header.names, separator) { problems.push(problem_at(header.line, :stray_quote)) }
     name_columns(edit header)
 
@@ -84,17 +84,16 @@ fn problem_at(line: Size, bad: BadRow) -> Problem { Problem { line, message: bad
 fn is_white_space(value: Str) -> Bool { value.chars.all(c => c.is_space()) }
 
 // Two stray quotes, such as ditto or inch marks, are valid CSV, and make one cell of all the rows
-// between them. Without them, that cell's first line would finish a row, and a later one begin one.
+// between them. So no two of a row's lines may each have enough separators to be the whole row.
 fn hides_rows(cells: [Text], separator: csv.Separator) -> Bool {
-  for cells_before, value in cells {
-    (first, some(later)) = value.cut('\n') else continue
-    finishes_a_row = cells_before + first.split(separator).count() >= cells.size
-    begins_a_row = later.split('\n').any(line => line.split(separator).count() > cells_before)
-    if finishes_a_row and begins_a_row { return true }
-  }
+  if not is_wrapped(cells) { return false }
 
-  false
+  // This differs from what's in the file only by its quotes.
+  unquoted = cells.join("{Char(separator)}")
+  unquoted.lines().count(line => line.split(separator).count() >= cells.size) >= 2
 }
+
+fn is_wrapped(cells: [Text]) -> Bool { cells.any(value => value.has('\n')) }
 
 const separators: [csv.Separator; 4] = [',', ';', '\t', '|']
 
