@@ -885,3 +885,58 @@ test "a wrapped row with one full-width line, or none, is planned" with scenario
     expect run_on(rows, "--intervals 1m,3m,1y") == CommandResult { stdout: report }
   })
 }
+
+test "a properly quoted ditto mark isn't a transmitter" with scenarios {
+  list = "{header}Ridge FM,Change filter,1m,2027-01-15,30,\n"
+    + "\"\"\"\",Check belts,3m,2026-10-15,30,\n"
+    + "Harbor TV,Check coolant,1m,2027-01-15,30,\n"
+    + "\"\"\"\",Sweep feeder,1y,2026-10-15,30,\n"
+  why = "the transmitter's name needs a letter or a digit"
+  with_tool(() => expect_refused(list, ["3: {why}", "5: {why}"]))
+}
+
+test "one letter or digit, in any script, is enough for a name or a condition" with scenarios {
+  rows = "7,-48V,1m,2027-01-15,30,-\n東京,#2,3m,2026-12-20,60,\n東京,Replace tube,,,,<80%\n"
+  report = """
+    7
+      Start on 2027-02-15 with visit 1 of 1 in the cycle.
+
+      Level  Every    First on    At visit
+      1      1 month  2027-02-15  1
+
+      Task  In levels  First on    Was due
+      -48V  1          2027-02-15  2027-02-15
+
+      Extra labor: 0.00 hours a year (from 6.00 to 6.00)
+      Work brought forward: 0.00 hours, once
+
+      Can't be expressed  Condition  In the plan
+      -48V                -          by its interval only
+
+    東京
+      Start on 2027-03-20 with visit 1 of 1 in the cycle.
+
+      Level  Every     First on    At visit
+      2      3 months  2027-03-20  1
+
+      Task  In levels  First on    Was due
+      #2    2          2027-03-20  2027-03-20
+
+      Extra labor: 0.00 hours a year (from 4.00 to 4.00)
+      Work brought forward: 0.00 hours, once
+
+      Can't be expressed  Condition  In the plan
+      Replace tube        <80%       no
+
+    Total for 2 transmitters
+      Tasks planned: 2 (0 overdue, 0 shortened)
+      Too frequent for any level: 0
+      Conditions that can't be expressed: 2
+      Extra labor: 0.00 hours a year (from 10.00 to 10.00)
+      Work brought forward: 0.00 hours, once
+
+    """
+  with_tool(() => {
+    expect run_on(rows, "--intervals 1m,3m,1y") == CommandResult { stdout: report }
+  })
+}
