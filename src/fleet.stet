@@ -12,6 +12,7 @@ pub spec fn accounts_for(transmitters: [Transmitter], rows: [Row]) -> Bool {
     })
     and every transmitter in transmitters {
       is_made_of(transmitter, rows_of(rows, key_of(transmitter.name)))
+        and transmitter.has_real_names()
     }
 }
 
@@ -56,6 +57,7 @@ pub type Fleet {
   claim every key, transmitter in @by_key {
     key_of(transmitter.name) == key.bytes and is_made_of(transmitter, rows_of(@rows, key.bytes))
   }
+  claim every _, transmitter in @by_key { transmitter.has_real_names() }
 
 pub fn Fleet.new() -> Fleet {
   claim result.rows.size == 0

@@ -1,5 +1,10 @@
-// Decides which names of transmitters or of tasks are the same.
+// Decides what can name a transmitter or a task, and which names are the same.
 import unicode
+
+// A cell without one holds at most a mark, such as a ditto or a dash, whose meaning can't be known.
+pub fn has_letter_or_digit(typed: Str) -> Bool {
+  typed.chars.any(c => unicode.is_letter(c) or unicode.is_digit(c))
+}
 
 // Two names are the same if their keys are, and a name is missing if its key is empty.
 pub fn key(name: Str) -> Text {

@@ -13,3 +13,31 @@ test "no other character is ignored, or taken for a space" {
   expect ignored == invisibles
   expect as_space == spaces.sorted()
 }
+
+// The last two are accents with no letter, and U+0345 becomes one when its case is folded.
+const marks: [Str] = [
+  "",
+  " ",
+  "\"",
+  "''",
+  "\u{3003}",
+  "”",
+  "\u{2033}",
+  "-",
+  "—",
+  "−",
+  "_",
+  "?",
+  "…",
+  "✓",
+  "\u{0}",
+  "\u{200c}",
+  "\u{301}",
+  "\u{345}",
+]
+
+test "marks have no letter or digit, and don't hide one" {
+  (before, after) = (each(marks), each(marks))
+  expect not has_letter_or_digit("{before}{after}")
+  for c in "aZ07éЖωאبक東あ한٣७７".chars { expect has_letter_or_digit("{before}{c}{after}") }
+}

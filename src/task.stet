@@ -2,6 +2,7 @@
 import time { Date }
 import ./interval { Interval }
 import ./levels { Minutes }
+import ./names { has_letter_or_digit }
 
 // `due` is none if the task has no last completion date.
 pub data Task { name: Text, interval: Interval, due: Date?, minutes: Minutes }
@@ -18,3 +19,10 @@ pub fn Task.deadline(self, start: Date) -> Date {
 pub data Condition { task: Text, trigger: Text, has_interval: Bool }
 
 pub data Transmitter { name: Text, tasks: List<Task> = [], conditions: List<Condition> = [] }
+
+// None of its work goes under a name that's only a mark.
+pub spec fn Transmitter.has_real_names(self) -> Bool {
+  has_letter_or_digit(@name)
+    and (every task in @tasks { has_letter_or_digit(task.name) })
+    and every condition in @conditions { has_letter_or_digit(condition.task) }
+}
