@@ -34,11 +34,14 @@ After the header, a row whose cells are all empty or white space is skipped, how
 
 A quoted cell may have several lines, but two stray quotes, such as ditto or inch marks, look just the same. So where a row or the header runs over several lines, each of them is split at every separator, quoted or not. A line is *full width* if it has at least as many pieces as the header has cells. If two or more are, the row or header is refused, by its first line. So is a wrapped heading with no row under it.
 
-Names are compared without case, surrounding spaces or the invisible characters U+00AD, U+200B, U+200E, U+200F, U+2060 and U+FEFF. Each run of white space, including tabs, line breaks and no-break spaces, then counts as one space, and an accented letter is the same whether it's stored as one character or two. Nothing more is guessed, so `TX1`, `TX-1` and `TX 1` are three transmitters. A transmitter keeps its first spelling. A name with nothing left is refused, and so is a second task of the same name on one transmitter.
+A transmitter's or a task's name needs a letter or a digit, in any script. So `"`, `''`, `〃` and `-` are refused, and `7`, `東京` and `-48V` are accepted.
+
+Names are compared without case, surrounding spaces or the invisible characters U+00AD, U+200B, U+200E, U+200F, U+2060 and U+FEFF. Each run of white space, including tabs, line breaks and no-break spaces, then counts as one space, and an accented letter is the same whether it's stored as one character or two. Nothing more is guessed, so `TX1`, `TX-1` and `TX 1` are three transmitters. A transmitter keeps its first spelling. A second task of the same name on one transmitter is refused.
 
 ### Limits
 - **Stray quotes can still join lines of which fewer than two are full width,** and so lose a task with no warning. If your list has ditto or inch marks, compare its number of tasks with the report's totals.
 - A wrapped cell with many commas may be refused, though it's properly quoted. Take out its line breaks.
+- A word such as `ditto` or `n/a` is taken as written.
 
 ## Reading a plan
 Unless you give them, the levels are those that take the least labor a year, and each task goes into the largest level that comes round often enough. The visits of a cycle are numbered from 1, and the last is the largest service. With levels of 1, 3 and 12 months, visits 3, 6 and 9 are level 2, and visit 12 is level 3. The plan starts with the visit and the date that bring the least work forward.
@@ -83,6 +86,7 @@ These hold for every list that's accepted, from the text that's read to the plan
 **Reading the list** ([sheet](src/sheet.stet), [fleet](src/fleet.stet), [row](src/row.stet))
 - Every CSV row after the header becomes a task, a condition or both, of the one transmitter that it names. Only rows of white space are skipped, and no row is padded or cut to fit the header.
 - A transmitter has nothing but what its own rows say.
+- Every transmitter and task has a letter or a digit in its name.
 - A task is due one interval after it was last done, or has no due date if that cell is empty.
 
 **Each plan** ([promises](src/promises.stet), which count dates by their own [calendar](src/calendar.stet))
@@ -117,7 +121,7 @@ These two are proved only for the step that plans one transmitter. That they hol
 
 ### Where the proofs stop
 - CSV reads all the lines between two quotes as one cell, so the proofs don't count them as rows. That quotes never join two full-width lines is only tested, and [they can join others](#limits).
-- How an interval such as `2 weeks` is read, which spaces are trimmed and which names count as the same are only tested.
+- How an interval such as `2 weeks` is read, which spaces are trimmed, what counts as having a letter or a digit, and which names count as the same are only tested.
 - That a good list is accepted, and which bad rows are refused and named, are only tested.
 - Everything that the report says, including its dates and labor figures, is only tested. It's proved just to be made from plans that keep the rules above, and to be printed whole.
 - The proofs keep work from being late, but don't limit how early it is, or how short the chosen levels are. That the levels and the starting point are the cheapest, with or without a visit day, is only tested, against searches of every choice, on small inputs.

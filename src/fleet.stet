@@ -72,7 +72,9 @@ pub fn Fleet.add(edit self, row: Row, start: Date) {
 
   (key, task_key) = (names.key(row.transmitter), names.key(row.task))
   if key.is_empty() { fail BadRow.no_transmitter }
+  if not names.has_letter_or_digit(row.transmitter) { fail BadRow.transmitter_mark }
   if task_key.is_empty() { fail BadRow.no_task }
+  if not names.has_letter_or_digit(row.task) { fail BadRow.task_mark }
   if not @seen.add((key, task_key)) { fail BadRow.repeated }
   if not row.has_interval() and not row.has_condition() { fail BadRow.no_trigger }
   task: Task? = if row.has_interval() { row.to_task(start) } else { none }

@@ -20,6 +20,8 @@ pub table BadRow   | message: Str {
   stray_quote      | "a quoted cell seems to hold other rows, so remove the stray quote or the cell's line breaks"
   no_transmitter   | "the transmitter has no name"
   no_task          | "the task has no name"
+  transmitter_mark | "the transmitter's name needs a letter or a digit"
+  task_mark        | "the task's name needs a letter or a digit"
   repeated         | "this transmitter already has a task of that name"
   no_trigger       | "the task needs an interval or a condition"
   interval         | "the interval should be like 30 days, 2 weeks, 6 months or 1 year, and other triggers go under condition"

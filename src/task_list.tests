@@ -54,6 +54,8 @@ table example_of(bad: BadRow) -> Str {
   :stray_quote      => "N,Pump,7d,,5,\"\nN,Belt,7d,,5,\""
   :no_transmitter   => " ,Pump,7d,,5,"
   :no_task          => "N,,7d,,5,"
+  :transmitter_mark => "'',Pump,7d,,5,"
+  :task_mark        => "N,-,,,,noisy"
   :repeated         => "n,FAN,,,,noisy"
   :no_trigger       => "N,Pump,,2027-01-01,5,"
   :interval         => "N,Pump,2000 hours,,5,noisy"
@@ -354,17 +356,33 @@ test "a name is refused just when it's empty or a repeat, however it's typed" (
   }
 }
 
+test "a name needs a letter or a digit, whatever kind of task it's on" {
+  kind = each(Kind.all)
+  for name in ["\"\"\"\"", "''", "\u{3003}", "-", " - \u{200b}", "\u{345}"] {
+    expect refusal("{header}{name},Fan,{kind.cells}\nN,{name},{kind.cells}\n")
+      == "2: {BadRow.transmitter_mark.message}; 3: {BadRow.task_mark.message}"
+  }
+
+  for name in ["7", "東京", "-48V", "ditto", "n/a"] {
+    expect refusal("{header}{name},{name},{kind.cells}\n") == "accepted"
+  }
+}
+
+test "a row of one mark is refused for its transmitter, before its missing task" {
+  expect refusal("{header}\u{200c},,,,,\n") == "2: {BadRow.transmitter_mark.message}"
+}
+
 type Width = Int where 1 <= it <= 9
 
 // Most of these look like white space, but none is.
-table Mark    | written: Str | is_a_name: Bool {
-  letter      | "x"          | true
-  null        | "\u{0}"      | true
-  non_joiner  | "\u{200c}"   | true
-  soft_hyphen | "\u{ad}"     | false
-  zero_width  | "\u{200b}"   | false
-  word_joiner | "\u{2060}"   | false
-  byte_order  | "\u{feff}"   | false
+table Mark    | written: Str | as_transmitter: BadRow {
+  letter      | "x"          | :no_task
+  null        | "\u{0}"      | :transmitter_mark
+  non_joiner  | "\u{200c}"   | :transmitter_mark
+  soft_hyphen | "\u{ad}"     | :no_transmitter
+  zero_width  | "\u{200b}"   | :no_transmitter
+  word_joiner | "\u{2060}"   | :no_transmitter
+  byte_order  | "\u{feff}"   | :no_transmitter
 }
 
 type Shape =
@@ -391,7 +409,7 @@ fn Shape.mistake(self) -> Text? {
   match self {
     :good | :wrapped | :blank(_, _) | :resized(6) => none
     :bad_minutes => BadRow.minutes.message
-    :one_mark(6, at, mark) if at % 6 == 0 and mark.is_a_name => BadRow.no_task.message
+    :one_mark(6, at, mark) if at % 6 == 0 => mark.as_transmitter.message
     :one_mark(6, _, _) => BadRow.no_transmitter.message
     :resized(_) | :one_mark(_, _, _) => "a row has a different number of cells than the header"
   }
