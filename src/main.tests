@@ -940,3 +940,9 @@ test "one letter or digit, in any script, is enough for a name or a condition" w
     expect run_on(rows, "--intervals 1m,3m,1y") == CommandResult { stdout: report }
   })
 }
+
+test "a dash under condition doesn't let a forgotten interval through" with scenarios {
+  list = "{header}Ridge FM,Change filter,1m,2027-01-15,30,-\n"
+    + "Ridge FM,Check coolant,,2026-01-15,30,-\n"
+  with_tool(() => expect_refused(list, ["3: the task needs an interval or a condition"]))
+}
