@@ -13,6 +13,7 @@ pub spec fn accounts_for(transmitters: [Transmitter], rows: [Row]) -> Bool {
     and every transmitter in transmitters {
       is_made_of(transmitter, rows_of(rows, key_of(transmitter.name)))
         and transmitter.has_real_names()
+        and transmitter.has_real_triggers()
     }
 }
 
@@ -57,7 +58,9 @@ pub type Fleet {
   claim every key, transmitter in @by_key {
     key_of(transmitter.name) == key.bytes and is_made_of(transmitter, rows_of(@rows, key.bytes))
   }
-  claim every _, transmitter in @by_key { transmitter.has_real_names() }
+  claim every _, transmitter in @by_key {
+    transmitter.has_real_names() and transmitter.has_real_triggers()
+  }
 
 pub fn Fleet.new() -> Fleet {
   claim result.rows.size == 0

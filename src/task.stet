@@ -26,3 +26,10 @@ pub spec fn Transmitter.has_real_names(self) -> Bool {
     and (every task in @tasks { has_letter_or_digit(task.name) })
     and every condition in @conditions { has_letter_or_digit(condition.task) }
 }
+
+// None of its work is left to a condition that's only a mark.
+pub spec fn Transmitter.has_real_triggers(self) -> Bool {
+  every condition in @conditions {
+    condition.has_interval or has_letter_or_digit(condition.trigger)
+  }
+}
