@@ -20,6 +20,7 @@
 14. A plan in days is the same with `--visit-day` as without it.
 15. Quotes never join two full-width lines, as README.md defines them, into one task, condition or header.
 16. No work is planned or reported under a transmitter's or a task's name that has no letter or digit.
+17. No task is left unplanned for a condition that has no letter or digit.
 
 ## Other rules
 - One bad row refuses the whole list, and nothing is written. Every bad row is named, in line order, but broken quoting or a CR with no LF outside quotes stops the reading.

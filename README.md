@@ -28,7 +28,7 @@ It's a CSV file in UTF-8, like [this one](examples/tasks.csv), with these six co
 | `interval` | Such as `30 days`, `2 weeks`, `6 months` or `1 year`, or `30d`, `2w`, `6m` or `1y`. Empty for a task that's done only on a condition. |
 | `last_done` | Such as `2027-01-31`. If it's empty, the task counts as overdue. |
 | `minutes` | The labor for doing it once. |
-| `condition` | Any trigger other than the calendar, such as a reading or running hours. It's reported as one that can't be expressed. If the task has an interval too, it's planned by that, if a level fits it. |
+| `condition` | Any trigger other than the calendar, such as a reading or running hours. It's reported as one that can't be expressed. If the task has an interval too, it's planned by that, if a level fits it. If it has none, this cell needs a letter or a digit, so a dash won't do. |
 
 After the header, a row whose cells are all empty or white space is skipped, however many it has, but it still counts in line numbers. Any other row needs as many cells as the header, and is never padded.
 
@@ -87,6 +87,7 @@ These hold for every list that's accepted, from the text that's read to the plan
 - Every CSV row after the header becomes a task, a condition or both, of the one transmitter that it names. Only rows of white space are skipped, and no row is padded or cut to fit the header.
 - A transmitter has nothing but what its own rows say.
 - Every transmitter and task has a letter or a digit in its name.
+- A task with no interval has a letter or a digit in its condition.
 - A task is due one interval after it was last done, or has no due date if that cell is empty.
 
 **Each plan** ([promises](src/promises.stet), which count dates by their own [calendar](src/calendar.stet))

@@ -79,7 +79,10 @@ pub fn Fleet.add(edit self, row: Row, start: Date) {
   if task_key.is_empty() { fail BadRow.no_task }
   if not names.has_letter_or_digit(row.task) { fail BadRow.task_mark }
   if not @seen.add((key, task_key)) { fail BadRow.repeated }
-  if not row.has_interval() and not row.has_condition() { fail BadRow.no_trigger }
+  if not row.has_interval() and not names.has_letter_or_digit(row.condition) {
+    fail BadRow.no_trigger
+  }
+
   task: Task? = if row.has_interval() { row.to_task(start) } else { none }
 
   spec earlier = rows_of(@rows, key.bytes)

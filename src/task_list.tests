@@ -372,6 +372,15 @@ test "a row of one mark is refused for its transmitter, before its missing task"
   expect refusal("{header}\u{200c},,,,,\n") == "2: {BadRow.transmitter_mark.message}"
 }
 
+test "a condition needs a letter or a digit only if its task has no interval" {
+  trigger = each("-", "—", "''", "\u{3003}", "? ?", "\u{200b}")
+  expect refusal("{header}N,Fan,,,,{trigger}\n") == "2: {BadRow.no_trigger.message}"
+  expect rows("N,Fan,7d,,5,{trigger}\nN,Tube,,,,{trigger}熱\n")[0].conditions == [
+    Condition { task: "Fan", trigger, has_interval: true },
+    Condition { task: "Tube", trigger: "{trigger}熱", has_interval: false },
+  ]
+}
+
 type Width = Int where 1 <= it <= 9
 
 // Most of these look like white space, but none is.
