@@ -946,3 +946,39 @@ test "a dash under condition doesn't let a forgotten interval through" with scen
     + "Ridge FM,Check coolant,,2026-01-15,30,-\n"
   with_tool(() => expect_refused(list, ["3: the task needs an interval or a condition"]))
 }
+
+test "columns that are ignored may share a heading" with scenarios {
+  list = "Notes,{header.trim()},Notes,Checked by,checked_by\n"
+    + "see manual,Ridge FM,Change filter,1m,2027-01-15,30,,spares on site,day shift,night shift\n"
+  report = """
+    Ridge FM
+      Start on 2027-02-15 with visit 1 of 1 in the cycle.
+
+      Level  Every    First on    At visit
+      1      1 month  2027-02-15  1
+
+      Task           In levels  First on    Was due
+      Change filter  1          2027-02-15  2027-02-15
+
+      Extra labor: 0.00 hours a year (from 6.00 to 6.00)
+      Work brought forward: 0.00 hours, once
+
+    Total for 1 transmitter
+      Tasks planned: 1 (0 overdue, 0 shortened)
+      Too frequent for any level: 0
+      Conditions that can't be expressed: 0
+      Extra labor: 0.00 hours a year (from 6.00 to 6.00)
+      Work brought forward: 0.00 hours, once
+
+    """
+  with_tool(() => {
+    write_file("in.csv", list)
+    expect run_command("in.csv --start 2027-02-01 --intervals 1m,3m,1y")
+      == CommandResult { stdout: report }
+  })
+}
+
+test "one of the six columns that appears twice is named" with scenarios {
+  list = "{header.trim()},Last Done\nRidge FM,Change filter,1m,2027-01-15,30,,2026-12-15\n"
+  with_tool(() => expect_refused(list, ["1: the header repeats last_done"]))
+}
