@@ -46,7 +46,42 @@ test "each separator is recognized" {
 }
 
 test "a second column of one name isn't ignored" {
-  expect refusal("Last done,{header}") == "1: {csv.ErrorKind.duplicate_column.message()}"
+  name = each(Column.all).name
+  heading: Text = each("{name}", " {name.upper_ascii().replace("_", " ")} ")
+  expect refusal(each("{heading},{header}", "{header.trim()},x,{heading},x,{heading}\n"))
+    == "1: the header repeats {name}"
+}
+
+test "every repeated or missing column is named, on the header's line" {
+  expect refusal("\ntransmitter,task,Task,minutes,last_done,minutes,condition\nN,,,,,,\n")
+    == "2: the header repeats task, minutes; 2: the header lacks interval"
+}
+
+table Ignored | heading: Str {
+  notes       | "Notes"
+  loud_notes  | " NOTES "
+  spaced      | "Checked by"
+  underscored | "checked_by"
+  near_miss   | "tasks"
+  untitled    | ""
+}
+
+test "ignored columns change nothing, whatever their headings and places" (
+  extras: List<(Ignored, u8)>,
+) {
+  plain = "{header}N,Fan,7d,2027-01-01,5,noisy\n{each("S,Tube,,,,worn", "S,Pump,soon,,5,")}"
+  var lines = plain.lines().map(line => cells_of(line))
+  for (ignored, at) in extras {
+    for i, edit cells in lines {
+      cells.insert(Int(at) % (cells.size + 1), if i == 0 { ignored.heading } else { "1y" })
+    }
+  }
+
+  text = lines.map(cells => cells.join(",")).join("\n")
+  expect refusal(text) == refusal(plain)
+  if refusal(plain) == "accepted" {
+    expect parse(text, date("2027-02-01")) == parse(plain, date("2027-02-01"))
+  }
 }
 
 table example_of(bad: BadRow) -> Str {
