@@ -21,12 +21,14 @@
 15. Quotes never join two full-width lines, as README.md defines them, into one task, condition or header.
 16. No work is planned or reported under a transmitter's or a task's name that has no letter or digit.
 17. No task is left unplanned for a condition that has no letter or digit.
+18. Two ignored columns give the same answer whether or not they share a heading.
 
 ## Other rules
 - One bad row refuses the whole list, and nothing is written. Every bad row is named, in line order, but broken quoting or a CR with no LF outside quotes stops the reading.
 - A row of nothing but invisible characters, such as U+200B, isn't blank. It refuses the list, with its line number.
 - A last completion date after the start date is refused, and so is a task that's next due after the year 9999.
-- Cells may be separated by commas, semicolons, tabs or bars, whichever the header's six columns are. Headings may be in any case, and other columns are ignored.
+- Cells may be separated by commas, semicolons, tabs or bars, whichever the header's six columns are. Headings may be in any case.
+- If the header repeats or lacks any of the six columns, all of those are named, and no other mistake is.
 - A line ends at LF or CR LF, both for line numbers and for the rule on quotes. A lone CR inside quotes doesn't end one.
 - A wrapped row with the wrong number of cells is refused for that, even if it also has two full-width lines.
 - `last_done` and `minutes` are ignored for a task that has no interval.

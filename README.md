@@ -20,7 +20,7 @@ That prints [this report](examples/report.txt), with each transmitter's plan, it
 It exits with 1 if the list has mistakes, which it names by line, with 2 for a wrong command line, levels or a visit day that can't be used or an unreadable file, and with 3 if the output couldn't be written. A closed pipe, as after `| head`, ends it quietly with 141.
 
 ## The task list
-It's a CSV file in UTF-8, like [this one](examples/tasks.csv), with these six columns in any order.
+It's a CSV file in UTF-8, like [this one](examples/tasks.csv), with these six columns in any order. One that's missing or appears twice is refused, by name. Other columns are ignored, and may share a heading.
 
 | Column | Holds |
 |-|-|
@@ -84,6 +84,7 @@ The run is refused, with no report or plan file, if N isn't a whole number from 
 These hold for every list that's accepted, from the text that's read to the plan file that's saved, apart from [the gaps below](#where-the-proofs-stop). The claims in [src/main.stet](src/main.stet) join the parts.
 
 **Reading the list** ([sheet](src/sheet.stet), [fleet](src/fleet.stet), [row](src/row.stet))
+- The header has each of the six columns exactly once.
 - Every CSV row after the header becomes a task, a condition or both, of the one transmitter that it names. Only rows of white space are skipped, and no row is padded or cut to fit the header.
 - A transmitter has nothing but what its own rows say.
 - Every transmitter and task has a letter or a digit in its name.

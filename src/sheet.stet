@@ -20,9 +20,10 @@ pub spec fn Sheet.has_whole_rows(self) -> Bool {
   every line in @lines { line.is_blank() or line.cells.size == @header.cells.size }
 }
 
+// Each is there just once, so there's no doubt which cell is meant.
 pub spec fn Line.names_every_column(self) -> Bool {
   every name in ["transmitter", "task", "interval", "last_done", "minutes", "condition"] {
-    @column_names().has(name)
+    @column_names().count(each => each == name) == 1
   }
 }
 

@@ -31,16 +31,15 @@ pub fn parse(text: Str, start: Date) -> List<Transmitter> {
   spec whole = csv.table_of(csv.without_bom(text, true), separator)
   spec var so_far = Sheet { separator, header: Line { cells: [] }, lines: [] }
   {
-    var header = csv.named_reader(text, separator)
-    proof csv.table_splits_at_first_record(header.names, csv.without_bom(text, true), separator)
-    spec so_far = Sheet { separator, header: Line { cells: header.names }, lines: [] }
-    is_header_wrapped = is_wrapped(header.names)
-    if hides_rows(header.names, separator) { problems.push(problem_at(header.line, :stray_quote)) }
-    name_columns(edit header)
-
-    // A named reader can't get past a row of the wrong length, so a plain one reads the rows.
+    // A named reader won't do. It refuses any repeated heading, and stops at a row of the wrong
+    // length.
     var reader = csv.reader(text, separator)
-    _ = reader.next()  // This is the header again.
+    _ = reader.next()
+    (headings, header_line) = (reader.row, reader.line)
+    spec so_far = Sheet { separator, header: Line { cells: headings }, lines: [] }
+    if hides_rows(headings, separator) { problems.push(problem_at(header_line, :stray_quote)) }
+    columns = name_columns(headings, header_line)
+
     while reader.next() {
       invariant not reader.is_exact() and reader.separator_byte() == separator
       invariant so_far.separator == separator and so_far.header.names_every_column()
@@ -50,7 +49,7 @@ pub fn parse(text: Str, start: Date) -> List<Transmitter> {
 
       spec so_far = Sheet { ..so_far, lines: so_far.lines + [Line { cells: reader.row }] }
       if reader.row.all(value => is_white_space(value)) { continue }
-      if reader.row.size != header.names.size {
+      if reader.row.size != columns.size {
         problems.push(problem_at(reader.line, :wrong_length))
         continue
       }
@@ -60,14 +59,14 @@ pub fn parse(text: Str, start: Date) -> List<Transmitter> {
         continue
       }
 
-      found.add(row_of(reader.row, header.names, proof_only(so_far.header)), start) catch bad {
+      found.add(row_of(reader.row, columns, proof_only(so_far.header)), start) catch bad {
         problems.push(problem_at(reader.line, bad))
       }
     }
 
     // If a heading has taken in every row, the header has no true width for `hides_rows` to go by.
-    if is_header_wrapped and found.is_empty() and problems.is_empty() {
-      problems.push(problem_at(header.line, :stray_quote))
+    if is_wrapped(headings) and found.is_empty() and problems.is_empty() {
+      problems.push(problem_at(header_line, :stray_quote))
     }
   } catch csv.ParseError(e) {
     problems.push(Problem { line: e.line, message: "{e.kind.message()}" })
@@ -112,19 +111,28 @@ fn missing_columns(names: [Text]) -> List<Column> {
   Column.all.filter(column => not names.has(column.name))
 }
 
-// Refuses the list if a column is missing, since every row would then be wrong.
-fn name_columns(edit reader: csv.Reader) {
+fn repeated_columns(names: [Text]) -> List<Column> {
+  Column.all.filter(column => names.count(name => name == column.name) > 1)
+}
+
+// Refuses the list if a column is missing or repeated, since no row could then be read.
+fn name_columns(headings: [Text], line: Size) -> List<Text> {
   claim if succeeds {
-    reader.names == Line { cells: old reader.names }.column_names()
-      and Line { cells: old reader.names }.names_every_column()
+    result == Line { cells: headings }.column_names()
+      and Line { cells: headings }.names_every_column()
   }
 
-  reader.rename_columns(column_name)
-  missing = missing_columns(reader.names)
-  if not missing.is_empty() {
-    names = missing.map(column => column.name).join(", ")
-    fail Refused { problems: [Problem { line: reader.line, message: "the header lacks {names}" }] }
-  }
+  names = headings.map(heading => column_name(heading))
+  (repeated, missing) = (repeated_columns(names), missing_columns(names))
+  var problems = List<Problem>()
+  if not repeated.is_empty() { problems.push(header_problem(line, "repeats", repeated)) }
+  if not missing.is_empty() { problems.push(header_problem(line, "lacks", missing)) }
+  if not problems.is_empty() { fail Refused { problems } }
+  names
+}
+
+fn header_problem(line: Size, verb: Str, columns: [Column]) -> Problem {
+  Problem { line, message: "the header {verb} {columns.map(column => column.name).join(", ")}" }
 }
 
 fn row_of(cells: [Text], columns: [Text], header: ProofOnly<Line>) -> Row {

@@ -113,7 +113,7 @@ test "every bad row is named, up to the first broken one" {
 test "a misspelled column isn't taken for an empty one" {
   expect refusal("transmitter,task,interval,done,minutes,conditon\n")
     == "1: the header lacks last_done, condition"
-  expect refusal("").starts_with("1: the header lacks transmitter, task,")
+  expect refusal(each("", "\n\n")).starts_with("1: the header lacks transmitter, task,")
 }
 
 type Site = north | south | east
