@@ -49,3 +49,22 @@ awk -v header="$header" 'BEGIN {
 }' > months.csv
 "$PROGRAM" months.csv --start 0000-01-01 --levels 99 --visit-day 28 > report
 grep -q 'Start on 0000-01-28 with visit 1 of 65536 ' report
+
+# As many columns as a spreadsheet has, under one heading, and a cell of half a million lines.
+awk -v header="$header" 'BEGIN {
+  printf "%s", header
+  for (column = 6; column < 16384; column++) printf ",Notes"
+  printf "\nTX,Fan,1m,,5,,\""
+  for (line = 0; line < 500000; line++) print "belts, filters"
+  printf "\""
+  for (column = 7; column < 16384; column++) printf ","
+}' > wide.csv
+"$PROGRAM" wide.csv --start 2027-02-01 > report
+grep -q 'Tasks planned: 1 ' report
+
+# Ditto marks on the fleet's first and last rows would make one row of it all.
+sed '2s/$/"/; $s/$/"/' fleet.csv > ditto.csv
+code=0
+"$PROGRAM" ditto.csv --start 2027-02-01 2> err || code=$?
+[ "$code" -eq 1 ]
+grep -q 'ditto.csv:2: a quoted cell' err
