@@ -1,7 +1,7 @@
 # Notes
 
 ## Open questions about the spec
-- **What if a transmitter's work can't wait for `--visit-day`?** A task may be overdue, or due before the first Nth on or after the start date. The ticket doesn't say, and a first visit on the Nth would break rule 2 or 3. We keep those rules: that transmitter is planned as it is without the option, the report says why, and the others still get the Nth. The owner may prefer to refuse the run, or to let overdue work wait for the Nth.
+- **Is Unicode's idea of a letter or a digit the right one?** We use it as it is: categories L and Nd. So a few rare characters that look like marks or blanks, such as `ʺ` (U+02BA), `々`, `ー` and the Hangul filler U+3164, pass as a name or a condition, while `①` or `Ⅳ` (U+2163) alone is refused.
 
 ## Rules that must always hold
 1. No task's interval gets longer, between any two of its visits. So a plan in months keeps to the 1st to the 28th.

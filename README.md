@@ -40,8 +40,9 @@ Names are compared without case, surrounding spaces or the invisible characters 
 
 ### Limits
 - **Stray quotes can still join lines of which fewer than two are full width,** and so lose a task with no warning. If your list has ditto or inch marks, compare its number of tasks with the report's totals.
-- A wrapped cell with many commas may be refused, though it's properly quoted. Take out its line breaks.
+- A wrapped cell with many commas may be refused, though it's properly quoted. Take out its line breaks, and it will pass.
 - A word such as `ditto` or `n/a` is taken as written.
+- Case is ignored in the same way for every language, so `Çamlıca` and `ÇAMLICA` stay apart.
 
 ## Reading a plan
 Unless you give them, the levels are those that take the least labor a year, and each task goes into the largest level that comes round often enough. The visits of a cycle are numbered from 1, and the last is the largest service. With levels of 1, 3 and 12 months, visits 3, 6 and 9 are level 2, and visit 12 is level 3. The plan starts with the visit and the date that bring the least work forward.
@@ -50,7 +51,7 @@ With chosen levels, a transmitter whose intervals are all in months or years is 
 
 The plan file has a row for each planned task. `start_date`, `start_visit` and `cycle_length` belong to its transmitter. `level` is the smallest service that includes it, and `interval`, `unit` and `first_date` are that level's. Conditions are only in the report.
 
-In the report, each tab or line break in a name or a condition shows as one space. The plan file keeps names as typed, since the new system must match them. **So if you open it in a spreadsheet, a name that starts with `=` may be run as a formula.**
+In the report, each tab or line break in a name or a condition shows as one space. The plan file keeps names as typed, since the new system must match them. **So if you open it in a spreadsheet, a name that starts with `=`, `+`, `-` or `@` may be run as a formula.**
 
 ## Giving the levels yourself
     out/service-levels examples/fleet.csv --start 2027-02-01 --intervals 1m,3m,1y,3y
@@ -124,7 +125,7 @@ These two are proved only for the step that plans one transmitter. That they hol
 ### Where the proofs stop
 - CSV reads all the lines between two quotes as one cell, so the proofs don't count them as rows. That quotes never join two full-width lines is only tested, and [they can join others](#limits).
 - How an interval such as `2 weeks` is read, which spaces are trimmed, what counts as having a letter or a digit, and which names count as the same are only tested.
-- That a good list is accepted, and which bad rows are refused and named, are only tested.
+- That a good list is accepted, that ignored columns may share a heading, and which bad rows are refused and named, are only tested.
 - Everything that the report says, including its dates and labor figures, is only tested. It's proved just to be made from plans that keep the rules above, and to be printed whole.
 - The proofs keep work from being late, but don't limit how early it is, or how short the chosen levels are. That the levels and the starting point are the cheapest, with or without a visit day, is only tested, against searches of every choice, on small inputs.
 - That chosen levels count months when they can is only tested. `--visit-day` depends on that, since it leaves a plan in days alone.
