@@ -1,4 +1,3 @@
-import arrays
 import ./helpers { date, invisibles, spaces, span }
 import ./task { Condition, Task }
 
@@ -236,7 +235,8 @@ test "a wrapped row is refused just when two of its lines are full width" (
 ) {
   separator: csv.Separator = each(',', ';', '\t', '|')
   ending = each("\n", "\r\n")
-  [site, task, trigger, note] = arrays.map(texts, wrapped => wrapped.text(separator, ending))
+  [site, task, trigger, note] =
+    texts.map(wrapped => wrapped.text(separator, ending)) else panic("four texts")
   written = as_csv(["N{site}", "Fan{task}", "7d", "", "5", trigger, note], shift, separator)
   text = as_csv(cells_of("{header.trim()},notes"), shift, separator) + written
   is_joined = count_full_lines(written, separator, 7) >= 2
@@ -248,7 +248,7 @@ test "a wrapped header is refused just when two of its lines are full width" (
   shift: CellAt,
 ) {
   separator: csv.Separator = each(',', ';', '\t', '|')
-  [notes, crew] = arrays.map(texts, wrapped => wrapped.text(separator, "\n"))
+  [notes, crew] = texts.map(wrapped => wrapped.text(separator, "\n")) else panic("two texts")
   written = as_csv(["notes{notes}"] + cells_of(header.trim()) + ["crew{crew}"], shift, separator)
   text = written + as_csv(cells_of("spare,N,Fan,7d,,5,,day"), shift, separator)
   is_joined = count_full_lines(written, separator, 8) >= 2
