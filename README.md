@@ -39,9 +39,11 @@ A transmitter's or a task's name needs a letter or a digit, in any script. So `"
 Names are compared without case, surrounding spaces or the invisible characters U+00AD, U+200B, U+200E, U+200F, U+2060 and U+FEFF. Each run of white space, including tabs, line breaks and no-break spaces, then counts as one space, and an accented letter is the same whether it's stored as one character or two. Nothing more is guessed, so `TX1`, `TX-1` and `TX 1` are three transmitters. A transmitter keeps its first spelling. A second task of the same name on one transmitter is refused.
 
 ### Limits
+- **An overdue task brings its whole service into the first visit,** since the new system can't add a one-off task to a visit.
 - **Stray quotes can still join lines of which fewer than two are full width,** and so lose a task with no warning. If your list has ditto or inch marks, compare its number of tasks with the report's totals.
 - A wrapped cell with many commas may be refused, though it's properly quoted. Take out its line breaks, and it will pass.
 - A word such as `ditto` or `n/a` is taken as written.
+- A letter or a digit means a character in Unicode's categories L and Nd. So a few that look like marks or blanks, such as `ʺ` (U+02BA), `々`, `ー` and the Hangul filler U+3164, pass as a name or a condition, while `①` or `Ⅳ` (U+2163) alone is refused.
 - Case is ignored in the same way for every language, so `Çamlıca` and `ÇAMLICA` stay apart.
 
 ## Reading a plan
