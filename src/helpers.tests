@@ -4,6 +4,8 @@ import ./given { GivenLevels }
 import ./interval { Count, Interval }
 import ./levels { Levels, Work }
 
+pub const header = "transmitter,task,interval,last_done,minutes,condition\n"
+
 pub fn date(text: Str) -> Date { Date.parse(text) else panic("not a date") }
 
 pub fn span(text: Str) -> Interval { Interval.parse(text) else panic("not an interval") }

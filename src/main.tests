@@ -2,23 +2,43 @@
 import server/scenarios {
   CommandResult, check_all_or_nothing, check_concurrent, read_file, run_command, write_file,
 }
-import ./helpers { date }
+import ./helpers { date, header }
 
 const example: Str = embed "../examples/tasks.csv"
 const example_report: Str = embed "../examples/report.txt"
 const example_plan: Str = embed "../examples/plan.csv"
 const fleet: Str = embed "../examples/fleet.csv"
 const fleet_report: Str = embed "../examples/fleet_report.txt"
-const header = "transmitter,task,interval,last_done,minutes,condition\n"
 const save_example = "tasks.csv --start 2027-02-01 --out plan.csv"
 
 fn with_tool(scene: fn()) {
   scenarios.run(main, autostart: false, files: [("tasks.csv", example)], scene)
 }
 
-fn run_on(rows: Str, options: Str = "") -> CommandResult {
-  write_file("in.csv", "{header}{rows}")
-  run_command("in.csv --start 2027-02-01 {options}")
+fn run_on(rows: Str, options: Str = "", start: Str = "2027-02-01") -> CommandResult {
+  run_on_list("{header}{rows}", options, start)
+}
+
+// The list has its own header.
+fn run_on_list(list: Str, options: Str = "", start: Str = "2027-02-01") -> CommandResult {
+  write_file("in.csv", list)
+  run_command("in.csv --start {start} {options}")
+}
+
+fn saved_plan() -> Text { read_file("plan.csv") else panic("the plan was saved") }
+
+// The list is refused for just these problems, with or without --out, and nothing is saved.
+fn expect_refused(list: Str, problems: [Str]) {
+  stderr = problems.map(problem => "service-levels: in.csv:{problem}\n").join("")
+  for options in ["", "--out plan.csv"] {
+    expect run_on_list(list, options) == CommandResult { exit_code: 1, stderr }
+  }
+
+  expect read_file("plan.csv") is none
+}
+
+fn intervals_refused(reason: Str) -> CommandResult {
+  CommandResult { exit_code: 2, stderr: "service-levels: --intervals: {reason}\n" }
 }
 
 test "the example's report" with scenarios {
@@ -118,7 +138,7 @@ test "months are kept unless the new system or the start date rules them out" wi
     expect run_on("N,Fan,3m,,5,\n").stdout.contains("1      3 months")
     in_days = run_on("N,Fan,3m,,5,\n", "--days-only").stdout
     expect in_days.contains("1      89 days") and not in_days.contains("To keep months")
-    late = run_command("in.csv --start 2027-01-29").stdout
+    late = run_on("N,Fan,3m,,5,\n", start: "2027-01-29").stdout
     expect late.contains("1      89 days") and late.contains("To keep months")
   })
 }
@@ -140,8 +160,7 @@ test "names can't send codes to the terminal" with scenarios {
 
 test "a bad list exits with 1, and a bad command line or a missing file with 2" with scenarios {
   with_tool(() => {
-    expect run_on("N,Fan,7d,,5,\nN,,7d,,5,\n")
-      == CommandResult { exit_code: 1, stderr: "service-levels: in.csv:3: the task has no name\n" }
+    expect_refused("{header}N,Fan,7d,,5,\nN,,7d,,5,\n", ["3: the task has no name"])
     expect run_command("x --start 2027-02-01")
       == CommandResult { exit_code: 2, stderr: "service-levels: \"x\": no such file or folder\n" }
     expect run_command("tasks.csv").exit_code == 2
@@ -244,17 +263,14 @@ test "an invisible character doesn't count as a space" with scenarios {
 
 const filter_row = "TX 1,Change filter,1 month,2027-01-10,30,\n"
 
-fn refused_with(problems: [Str]) -> CommandResult {
-  lines = problems.map(problem => "service-levels: in.csv:{problem}\n")
-  CommandResult { exit_code: 1, stderr: lines.join("") }
-}
-
 test "a task that looks like another, or a name that can't be seen, is refused" with scenarios {
   with_tool(() => {
-    expect run_on("{filter_row}TX 1,change\u{a0} filter,3 months,2026-12-10,30,\n")
-      == refused_with(["3: this transmitter already has a task of that name"])
-    expect run_on("{filter_row}\u{200b} \u{2060},Check belt,3 months,2026-12-10,30,\n")
-      == refused_with(["3: the transmitter has no name"])
+    expect_refused("{header}{filter_row}TX 1,change\u{a0} filter,3 months,2026-12-10,30,\n", [
+      "3: this transmitter already has a task of that name",
+    ])
+    expect_refused("{header}{filter_row}\u{200b} \u{2060},Check belt,3 months,2026-12-10,30,\n", [
+      "3: the transmitter has no name",
+    ])
   })
 }
 
@@ -291,9 +307,10 @@ test "a row of the wrong length is refused, and later rows are still checked" wi
     + "TX 1,Check belt,3 months,2026-12-10,30,worn,cracked\n"
     + "TX 1,Clean cavity,1 year,2026-13-10,240,\n"
   with_tool(() => {
-    expect run_on("{filter_row}   \nTX 1,Check belt,3 months,2026-12-10,30\n")
-      == refused_with(["4: {wrong_length}"])
-    expect run_on(rows) == refused_with([
+    expect_refused("{header}{filter_row}   \nTX 1,Check belt,3 months,2026-12-10,30\n", [
+      "4: {wrong_length}",
+    ])
+    expect_refused("{header}{rows}", [
       "2: {wrong_length}",
       "3: {wrong_length}",
       "4: last_done should be a date like 2027-01-31, or empty if it isn't known",
@@ -303,7 +320,7 @@ test "a row of the wrong length is refused, and later rows are still checked" wi
 
 test "a row with only a zero-width character isn't skipped" with scenarios {
   with_tool(() => {
-    expect run_on("{filter_row}\u{200b},,,,,\n") == refused_with(["3: the transmitter has no name"])
+    expect_refused("{header}{filter_row}\u{200b},,,,,\n", ["3: the transmitter has no name"])
   })
 }
 
@@ -341,21 +358,17 @@ test "a wrapped cell is shown on one line, and saved as it was typed" with scena
 
     """
   with_tool(() => {
-    write_file("tasks.csv", list)
-    expect run_command(save_example) == CommandResult { stdout: report }
-    saved = read_file("plan.csv") else panic("the plan was saved")
-    expect saved.ends_with(
-      "\n\"Ridge\nFM\",2027-06-10,3,3,2,12,months,2027-06-10,\"Inspect\nfeeder\",120\n"
-    )
+    expect run_on_list(list, "--out plan.csv") == CommandResult { stdout: report }
+    expect saved_plan()
+      .ends_with("\n\"Ridge\nFM\",2027-06-10,3,3,2,12,months,2027-06-10,\"Inspect\nfeeder\",120\n")
   })
 }
 
 test "the whole fleet is planned on the levels that are given" with scenarios {
   with_tool(() => {
-    write_file("tasks.csv", fleet)
-    expect run_command("{save_example} --intervals 1m,3m,1y,3y")
+    expect run_on_list(fleet, "--out plan.csv --intervals 1m,3m,1y,3y")
       == CommandResult { stdout: fleet_report }
-    saved = read_file("plan.csv") else panic("the plan was saved")
+    saved = saved_plan()
     expect saved.lines().size == 14 and not saved.contains("Log meter readings")
     expect saved.lines()[11..] == [
       "Harbor TV,2027-03-15,6,12,2,3,months,2027-03-15,Test interlocks,60",
@@ -363,11 +376,6 @@ test "the whole fleet is planned on the levels that are given" with scenarios {
       "Harbor TV,2027-03-15,6,12,4,36,months,2028-09-15,Repaint tower,600",
     ]
   })
-}
-
-fn run_from(start: Str, rows: Str, options: Str) -> CommandResult {
-  write_file("in.csv", "{header}{rows}")
-  run_command("in.csv --start {start} {options}")
 }
 
 test "a level's months count as long as they can be against a task in days" with scenarios {
@@ -415,7 +423,7 @@ test "a level's months count as long as they can be against a task in days" with
 
     """
   with_tool(() => {
-    expect run_from("2027-02-01", rows, "--intervals '1 month, 3 months ,1 year'")
+    expect run_on(rows, "--intervals '1 month, 3 months ,1 year'")
       == CommandResult { stdout: report }
   })
 }
@@ -463,7 +471,7 @@ test "a task that's too frequent is left out of the start, the travel and the pl
 
     """
   with_tool(() => {
-    expect run_from("2027-01-30", rows, "--intervals 4w,12w,48w --visit-minutes 90")
+    expect run_on(rows, "--intervals 4w,12w,48w --visit-minutes 90", start: "2027-01-30")
       == CommandResult { stdout: report }
   })
 }
@@ -515,15 +523,12 @@ test "a transmitter has no plan if no task fits a level" with scenarios {
 
     """
   with_tool(() => {
-    expect run_from("2027-01-30", rows, "--intervals 3m,1y") == CommandResult { stdout: report }
+    expect run_on(rows, "--intervals 3m,1y", start: "2027-01-30")
+      == CommandResult { stdout: report }
   })
 }
 
 const cavity_row = "Ridge FM,Clean PA cavity,1 year,2026-08-15,240,\n"
-
-fn intervals_refused(reason: Str) -> CommandResult {
-  CommandResult { exit_code: 2, stderr: "service-levels: --intervals: {reason}\n" }
-}
 
 test "levels that can't be used are refused with the reason, and nothing is saved" with scenarios {
   cases: List<(Str, Str)> = [
@@ -552,16 +557,19 @@ test "a start that's too late for the given months names the first transmitter" 
   )
 
   with_tool(() => {
-    expect run_from("2027-01-29", rows, "--intervals 1m,1y") == refused
+    expect run_on(rows, "--intervals 1m,1y", start: "2027-01-29") == refused
 
     write_file("plan.csv", "earlier")
-    expect run_from("2027-01-29", "{rows}Alder,Fan,1y,,5,\n", "--intervals 1m,1y --out plan.csv")
-      == refused
+    expect run_on(
+      "{rows}Alder,Fan,1y,,5,\n",
+      "--intervals 1m,1y --out plan.csv",
+      start: "2027-01-29",
+    ) == refused
     expect read_file("plan.csv") == "earlier"
 
-    wrapped = run_from("2027-01-29", "\"Ridge\nFM\",Fan,1y,,5,\n", "--intervals 1y")
+    wrapped = run_on("\"Ridge\nFM\",Fan,1y,,5,\n", "--intervals 1y", start: "2027-01-29")
     expect wrapped.stderr.contains(" but Ridge FM has ")
-    escaped = run_from("2027-01-29", "N\u{1b}[31m,Fan,1y,,5,\n", "--intervals 1y")
+    escaped = run_on("N\u{1b}[31m,Fan,1y,,5,\n", "--intervals 1y", start: "2027-01-29")
     expect escaped.exit_code == 2 and not escaped.stderr.contains("\u{1b}")
   })
 }
@@ -623,10 +631,9 @@ test "given levels have their visits on the visit day" with scenarios {
 
     """
   with_tool(() => {
-    expect run_from("2027-02-01", rows, "--intervals 1m,3m,1y --visit-day 10 --out plan.csv")
+    expect run_on(rows, "--intervals 1m,3m,1y --visit-day 10 --out plan.csv")
       == CommandResult { stdout: report }
-    saved = read_file("plan.csv") else panic("the plan was saved")
-    expect saved.lines()[1..] == [
+    expect saved_plan().lines()[1..] == [
       "Ridge FM,2027-02-10,5,12,1,1,months,2027-02-10,Change air filters,30",
       "Ridge FM,2027-02-10,5,12,2,3,months,2027-03-10,Check dehydrator,20",
       "Ridge FM,2027-02-10,5,12,3,12,months,2027-09-10,Clean PA cavity,240",
@@ -662,7 +669,7 @@ test "the visit day can change which visit the plan starts with" with scenarios 
 
     """
   with_tool(() => {
-    expect run_from("2027-02-01", rows, "--visit-day 15") == CommandResult { stdout: report }
+    expect run_on(rows, "--visit-day 15") == CommandResult { stdout: report }
   })
 }
 
@@ -692,7 +699,7 @@ test "a start after the 28th waits for the visit day, with travel counted" with 
 
     """
   with_tool(() => {
-    expect run_from("2027-01-30", rows, "--visit-minutes 120 --visit-day 5")
+    expect run_on(rows, "--visit-minutes 120 --visit-day 5", start: "2027-01-30")
       == CommandResult { stdout: report }
   })
 }
@@ -726,7 +733,7 @@ test "the visit day can be the start date and a due date" with scenarios {
 
     """
   with_tool(() => {
-    expect run_from("2027-03-28", rows, "--visit-day 28") == CommandResult { stdout: report }
+    expect run_on(rows, "--visit-day 28", start: "2027-03-28") == CommandResult { stdout: report }
   })
 }
 
@@ -769,7 +776,7 @@ test "the visit day leaves a plan in days as it is" with scenarios {
 
     """
   with_tool(() => {
-    expect run_from("2027-02-01", rows, "--visit-day 1") == CommandResult { stdout: report }
+    expect run_on(rows, "--visit-day 1") == CommandResult { stdout: report }
   })
 }
 
@@ -807,8 +814,7 @@ test "only the transmitters whose work can't wait are off the visit day" with sc
   with_tool(() => {
     ran = run_on(rows, "--visit-day 10 --out plan.csv {each("", "--intervals 3m")}")
     expect ran.exit_code == 0 and ran.stdout.count(why) == 2
-    saved = read_file("plan.csv") else panic("the plan was saved")
-    expect saved.lines()[1..] == [
+    expect saved_plan().lines()[1..] == [
       "Soon,2027-02-09,1,1,1,3,months,2027-02-09,Fan,5",
       "Late,2027-02-01,1,1,1,3,months,2027-02-01,Fan,5",
       "Easy,2027-02-10,1,1,1,3,months,2027-02-10,Fan,5",
@@ -820,16 +826,9 @@ test "a visit day doesn't change what a start after the 28th does to work that's
     with scenarios {
   with_tool(() => {
     options = each("", "--intervals 3m")
-    expect run_from("2027-01-29", "N,Fan,3m,,5,\n", "{options} --visit-day 10")
-      == run_from("2027-01-29", "N,Fan,3m,,5,\n", options)
+    expect run_on("N,Fan,3m,,5,\n", "{options} --visit-day 10", start: "2027-01-29")
+      == run_on("N,Fan,3m,,5,\n", options, start: "2027-01-29")
   })
-}
-
-// The list has its own header. It's refused with just these problems, and nothing is saved.
-fn expect_refused(list: Str, problems: [Str]) {
-  write_file("in.csv", list)
-  expect run_command("in.csv --start 2027-02-01 --out plan.csv") == refused_with(problems)
-  expect read_file("plan.csv") is none
 }
 
 const stray_quote =
@@ -972,9 +971,7 @@ test "columns that are ignored may share a heading" with scenarios {
 
     """
   with_tool(() => {
-    write_file("in.csv", list)
-    expect run_command("in.csv --start 2027-02-01 --intervals 1m,3m,1y")
-      == CommandResult { stdout: report }
+    expect run_on_list(list, "--intervals 1m,3m,1y") == CommandResult { stdout: report }
   })
 }
 

@@ -1,7 +1,5 @@
-import ./helpers { date, invisibles, spaces, span }
+import ./helpers { date, header, invisibles, spaces, span }
 import ./task { Condition, Task }
-
-const header = "transmitter,task,interval,last_done,minutes,condition\n"
 
 fn rows(text: Str) -> List<Transmitter> { parse("{header}{text}", date("2027-02-01")) }
 
