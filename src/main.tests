@@ -9,6 +9,7 @@ const example_report: Str = embed "../examples/report.txt"
 const example_plan: Str = embed "../examples/plan.csv"
 const fleet: Str = embed "../examples/fleet.csv"
 const fleet_report: Str = embed "../examples/fleet_report.txt"
+const reports = embed "scenes/reports/"
 const save_example = "tasks.csv --start 2027-02-01 --out plan.csv"
 
 fn with_tool(scene: fn()) {
@@ -23,6 +24,12 @@ fn run_on(rows: Str, options: Str = "", start: Str = "2027-02-01") -> CommandRes
 fn run_on_list(list: Str, options: Str = "", start: Str = "2027-02-01") -> CommandResult {
   write_file("in.csv", list)
   run_command("in.csv --start {start} {options}")
+}
+
+// Returns the result of a run that succeeds, and prints just this file of scenes/reports/.
+fn prints(file: Str) -> CommandResult {
+  (_, contents) = reports.first_where(((name, _)) => name == file) else panic("no such report")
+  CommandResult { stdout: contents.utf8() else panic("a report is text") }
 }
 
 fn saved_plan() -> Text { read_file("plan.csv") else panic("the plan was saved") }
@@ -190,75 +197,14 @@ test "names that only look alike share one plan" with scenarios {
     + "TX  1,Check belt,3 months,2026-12-10,30,\n"
     + "tx\u{a0}1,Clean cavity,1 year,2026-06-10,240,\n"
     + "\u{feff}T\u{ad}X \u{200b} 1\u{200e},Replace tube,,,,emission below 80%\n"
-  report = """
-    TX 1
-      Start on 2027-02-10 with visit 8 of 12 in the cycle.
-
-      Level  Every      First on    At visit
-      1      1 month    2027-02-10  8
-      2      3 months   2027-03-10  9
-      3      12 months  2027-06-10  12
-
-      Task           In levels  First on    Was due
-      Change filter  1-3        2027-02-10  2027-02-10
-      Check belt     2-3        2027-03-10  2027-03-10
-      Clean cavity   3          2027-06-10  2027-06-10
-
-      Extra labor: 0.00 hours a year (from 12.00 to 12.00)
-      Work brought forward: 0.00 hours, once
-
-      Can't be expressed  Condition           In the plan
-      Replace tube        emission below 80%  no
-
-    Total for 1 transmitter
-      Tasks planned: 3 (0 overdue, 0 shortened)
-      Conditions that can't be expressed: 1
-      Extra labor: 0.00 hours a year (from 12.00 to 12.00)
-      Work brought forward: 0.00 hours, once
-
-    """
-  with_tool(() => { expect run_on(rows) == CommandResult { stdout: report } })
+  with_tool(() => { expect run_on(rows) == prints("look_alike_names.txt") })
 }
 
 test "an invisible character doesn't count as a space" with scenarios {
   rows = "TX 1,Change filter,1 month,2027-01-10,30,\n"
     + "TX1,Change filter,1 month,2027-01-12,30,\n"
     + "TX\u{200b}1,Check belt,3 months,2026-12-12,30,\n"
-  report = """
-    TX 1
-      Start on 2027-02-10 with visit 1 of 1 in the cycle.
-
-      Level  Every    First on    At visit
-      1      1 month  2027-02-10  1
-
-      Task           In levels  First on    Was due
-      Change filter  1          2027-02-10  2027-02-10
-
-      Extra labor: 0.00 hours a year (from 6.00 to 6.00)
-      Work brought forward: 0.00 hours, once
-
-    TX1
-      Start on 2027-02-12 with visit 2 of 3 in the cycle.
-
-      Level  Every     First on    At visit
-      1      1 month   2027-02-12  2
-      2      3 months  2027-03-12  3
-
-      Task           In levels  First on    Was due
-      Change filter  1-2        2027-02-12  2027-02-12
-      Check belt     2          2027-03-12  2027-03-12
-
-      Extra labor: 0.00 hours a year (from 8.00 to 8.00)
-      Work brought forward: 0.00 hours, once
-
-    Total for 2 transmitters
-      Tasks planned: 3 (0 overdue, 0 shortened)
-      Conditions that can't be expressed: 0
-      Extra labor: 0.00 hours a year (from 14.00 to 14.00)
-      Work brought forward: 0.00 hours, once
-
-    """
-  with_tool(() => { expect run_on(rows) == CommandResult { stdout: report } })
+  with_tool(() => { expect run_on(rows) == prints("invisible_characters.txt") })
 }
 
 const filter_row = "TX 1,Change filter,1 month,2027-01-10,30,\n"
@@ -276,29 +222,7 @@ test "a task that looks like another, or a name that can't be seen, is refused" 
 
 test "a line that looks empty is skipped" with scenarios {
   rows = "{filter_row}   \n,,\nTX 1,Check belt,3 months,2026-12-10,30,\n, ,,,,,,,\n\t"
-  report = """
-    TX 1
-      Start on 2027-02-10 with visit 2 of 3 in the cycle.
-
-      Level  Every     First on    At visit
-      1      1 month   2027-02-10  2
-      2      3 months  2027-03-10  3
-
-      Task           In levels  First on    Was due
-      Change filter  1-2        2027-02-10  2027-02-10
-      Check belt     2          2027-03-10  2027-03-10
-
-      Extra labor: 0.00 hours a year (from 8.00 to 8.00)
-      Work brought forward: 0.00 hours, once
-
-    Total for 1 transmitter
-      Tasks planned: 2 (0 overdue, 0 shortened)
-      Conditions that can't be expressed: 0
-      Extra labor: 0.00 hours a year (from 8.00 to 8.00)
-      Work brought forward: 0.00 hours, once
-
-    """
-  with_tool(() => { expect run_on(rows) == CommandResult { stdout: report } })
+  with_tool(() => { expect run_on(rows) == prints("blank_rows.txt") })
 }
 
 test "a row of the wrong length is refused, and later rows are still checked" with scenarios {
@@ -328,37 +252,8 @@ test "a wrapped cell is shown on one line, and saved as it was typed" with scena
   list = "{header.trim()}\r\n"
     + "\"Ridge\nFM\",\"Inspect\nfeeder\",1 year,2026-06-10,120,\"VSWR over 1.3\r\nor arcing\"\r\n"
     + "Ridge FM,Change filter,5 months,2027-01-10,30,\"pressure drop\tover 120 Pa\"\r\n"
-  report = """
-    Ridge FM
-      Start on 2027-06-10 with visit 3 of 3 in the cycle.
-
-      Level  Every      First on    At visit
-      1      4 months   2027-06-10  3
-      2      12 months  2027-06-10  3
-
-      Task            In levels  First on    Was due
-      Change filter   1-2        2027-06-10  2027-06-10
-      Inspect feeder  2          2027-06-10  2027-06-10
-
-      Shortened      From      To        Extra hours a year
-      Change filter  5 months  4 months                0.30
-
-      Extra labor: 0.30 hours a year (from 3.20 to 3.50)
-      Work brought forward: 0.00 hours, once
-
-      Can't be expressed  Condition                  In the plan
-      Inspect feeder      VSWR over 1.3 or arcing    by its interval only
-      Change filter       pressure drop over 120 Pa  by its interval only
-
-    Total for 1 transmitter
-      Tasks planned: 2 (0 overdue, 1 shortened)
-      Conditions that can't be expressed: 2
-      Extra labor: 0.30 hours a year (from 3.20 to 3.50)
-      Work brought forward: 0.00 hours, once
-
-    """
   with_tool(() => {
-    expect run_on_list(list, "--out plan.csv") == CommandResult { stdout: report }
+    expect run_on_list(list, "--out plan.csv") == prints("wrapped_cells.txt")
     expect saved_plan()
       .ends_with("\n\"Ridge\nFM\",2027-06-10,3,3,2,12,months,2027-06-10,\"Inspect\nfeeder\",120\n")
   })
@@ -385,46 +280,9 @@ test "a level's months count as long as they can be against a task in days" with
     + "Ridge FM,Test interlocks,92 days,2026-12-29,60,\n"
     + "Ridge FM,Clean PA cavity,365 days,2026-08-15,240,\n"
     + "Ridge FM,Sweep antenna feeder,366 days,2026-09-29,180,\n"
-  report = """
-    Ridge FM
-      Start on 2027-02-28 with visit 5 of 12 in the cycle.
-
-      Level  Every      First on    At visit
-      1      1 month    2027-02-28  5
-      2      3 months   2027-03-28  6
-      3      12 months  2027-09-28  12
-
-      Task                  In levels  First on    Was due
-      Check coolant         1-3        2027-02-28  2027-02-28
-      Inspect belts         1-3        2027-02-28  2027-04-06
-      Test interlocks       2-3        2027-03-28  2027-03-31
-      Clean PA cavity       2-3        2027-03-28  2027-08-15
-      Sweep antenna feeder  3          2027-09-28  2027-09-30
-
-      Shortened             From      To         Extra hours a year
-      Check coolant         31 days   1 month                  0.07
-      Inspect belts         91 days   1 month                  5.99
-      Test interlocks       92 days   3 months                 0.03
-      Clean PA cavity       365 days  3 months                12.00
-      Sweep antenna feeder  366 days  12 months                0.01
-
-      Extra labor: 18.10 hours a year (from 17.90 to 36.00)
-      Work brought forward: 7.09 hours, once
-
-      Too frequent for any level  Every    Next due    Hours a year
-      Change air filters          30 days  2027-02-19          6.09
-
-    Total for 1 transmitter
-      Tasks planned: 5 (0 overdue, 5 shortened)
-      Too frequent for any level: 1
-      Conditions that can't be expressed: 0
-      Extra labor: 18.10 hours a year (from 17.90 to 36.00)
-      Work brought forward: 7.09 hours, once
-
-    """
   with_tool(() => {
     expect run_on(rows, "--intervals '1 month, 3 months ,1 year'")
-      == CommandResult { stdout: report }
+      == prints("months_against_days.txt")
   })
 }
 
@@ -433,46 +291,9 @@ test "a task that's too frequent is left out of the start, the travel and the pl
     + "Ridge FM,Check coolant,1 month,2026-12-30,20,\n"
     + "Ridge FM,Test interlocks,3 months,2026-12-15,60,\n"
     + "Ridge FM,Clean PA cavity,1 year,2026-08-15,240,arcing\n"
-  report = """
-    Ridge FM
-      Start on 2027-01-30 with visit 5 of 12 in the cycle.
-
-      Level  Every     First on    At visit
-      1      28 days   2027-01-30  5
-      2      84 days   2027-02-27  6
-      3      336 days  2027-08-14  12
-
-      Task             In levels  First on    Was due
-      Check coolant    1-3        2027-01-30  2027-01-30
-      Test interlocks  2-3        2027-02-27  2027-03-15
-      Clean PA cavity  3          2027-08-14  2027-08-15
-
-      Shortened        From       To        Extra hours a year
-      Check coolant    1 month    28 days                 0.35
-      Test interlocks  3 months   84 days                 0.35
-      Clean PA cavity  12 months  336 days                0.35
-
-      Extra labor: 2.61 hours a year (from 30.00 to 32.61)
-      Work brought forward: 0.20 hours, once
-
-      Too frequent for any level  Every    Next due              Hours a year
-      Log meter readings          14 days  2027-01-18 (overdue)          6.52
-
-      Can't be expressed  Condition       In the plan
-      Log meter readings  after any trip  no
-      Clean PA cavity     arcing          by its interval only
-
-    Total for 1 transmitter
-      Tasks planned: 3 (0 overdue, 3 shortened)
-      Too frequent for any level: 1
-      Conditions that can't be expressed: 2
-      Extra labor: 2.61 hours a year (from 30.00 to 32.61)
-      Work brought forward: 0.20 hours, once
-
-    """
   with_tool(() => {
     expect run_on(rows, "--intervals 4w,12w,48w --visit-minutes 90", start: "2027-01-30")
-      == CommandResult { stdout: report }
+      == prints("too_frequent.txt")
   })
 }
 
@@ -482,49 +303,8 @@ test "a transmitter has no plan if no task fits a level" with scenarios {
     + "Relay 2,Replace final tube,,,,emission below 80%\n"
     + "Relay 3,Check dehydrator,2 months,2026-11-01,20,\n"
     + "Relay 3,Tighten connections,18 months,2026-01-31,180,\n"
-  report = """
-    Relay 1
-      No plan, since no task fits a level.
-
-      Too frequent for any level  Every    Next due             Hours a year
-      Check air pressure          1 month  no record (overdue)          2.00
-      Log meter readings          7 days   2027-01-31                  13.04
-
-    Relay 2
-      No plan, since no task has an interval.
-
-      Can't be expressed  Condition           In the plan
-      Replace final tube  emission below 80%  no
-
-    Relay 3
-      Start on 2027-07-28 with visit 1 of 1 in the cycle.
-
-      Level  Every      First on    At visit
-      2      12 months  2027-07-28  1
-
-      Task                 In levels  First on    Was due
-      Tighten connections  2          2027-07-28  2027-07-31
-
-      Shortened            From       To         Extra hours a year
-      Tighten connections  18 months  12 months                1.00
-
-      Extra labor: 1.00 hours a year (from 2.00 to 3.00)
-      Work brought forward: 0.02 hours, once
-
-      Too frequent for any level  Every     Next due              Hours a year
-      Check dehydrator            2 months  2027-01-01 (overdue)          2.00
-
-    Total for 3 transmitters
-      Tasks planned: 1 (0 overdue, 1 shortened)
-      Too frequent for any level: 3
-      Conditions that can't be expressed: 1
-      Extra labor: 1.00 hours a year (from 2.00 to 3.00)
-      Work brought forward: 0.02 hours, once
-
-    """
   with_tool(() => {
-    expect run_on(rows, "--intervals 3m,1y", start: "2027-01-30")
-      == CommandResult { stdout: report }
+    expect run_on(rows, "--intervals 3m,1y", start: "2027-01-30") == prints("no_task_fits.txt")
   })
 }
 
@@ -588,51 +368,9 @@ test "given levels have their visits on the visit day" with scenarios {
     + "Ridge TV,Log meter readings,1 week,2027-01-29,15,\n"
     + "Ridge TV,Check coolant level,3 months,2027-01-06,40,\n"
     + "Ridge TV,Tighten connections,1 year,2026-10-14,180,\n"
-  report = """
-    Ridge FM
-      Start on 2027-02-10 with visit 5 of 12 in the cycle.
-
-      Level  Every      First on    At visit
-      1      1 month    2027-02-10  5
-      2      3 months   2027-03-10  6
-      3      12 months  2027-09-10  12
-
-      Task                In levels  First on    Was due
-      Change air filters  1-3        2027-02-10  2027-02-18
-      Check dehydrator    2-3        2027-03-10  2027-03-22
-      Clean PA cavity     3          2027-09-10  2027-09-25
-
-      Extra labor: 0.00 hours a year (from 11.33 to 11.33)
-      Work brought forward: 0.34 hours, once
-
-    Ridge TV
-      Start on 2027-03-10 with visit 2 of 4 in the cycle.
-
-      Level  Every      First on    At visit
-      2      3 months   2027-03-10  2
-      3      12 months  2027-09-10  4
-
-      Task                 In levels  First on    Was due
-      Check coolant level  2-3        2027-03-10  2027-04-06
-      Tighten connections  3          2027-09-10  2027-10-14
-
-      Extra labor: 0.00 hours a year (from 5.67 to 5.67)
-      Work brought forward: 0.48 hours, once
-
-      Too frequent for any level  Every   Next due    Hours a year
-      Log meter readings          7 days  2027-02-05         13.04
-
-    Total for 2 transmitters
-      Tasks planned: 5 (0 overdue, 0 shortened)
-      Too frequent for any level: 1
-      Conditions that can't be expressed: 0
-      Extra labor: 0.00 hours a year (from 17.00 to 17.00)
-      Work brought forward: 0.82 hours, once
-
-    """
   with_tool(() => {
     expect run_on(rows, "--intervals 1m,3m,1y --visit-day 10 --out plan.csv")
-      == CommandResult { stdout: report }
+      == prints("visit_day_given_levels.txt")
     expect saved_plan().lines()[1..] == [
       "Ridge FM,2027-02-10,5,12,1,1,months,2027-02-10,Change air filters,30",
       "Ridge FM,2027-02-10,5,12,2,3,months,2027-03-10,Check dehydrator,20",
@@ -646,94 +384,25 @@ test "given levels have their visits on the visit day" with scenarios {
 test "the visit day can change which visit the plan starts with" with scenarios {
   rows = "Valley AM,Change air filters,1 month,2027-01-24,30,\n"
     + "Valley AM,Grease blower bearings,3 months,2027-01-09,90,\n"
-  report = """
-    Valley AM
-      Start on 2027-02-15 with visit 2 of 3 in the cycle.
-
-      Level  Every     First on    At visit
-      1      1 month   2027-02-15  2
-      2      3 months  2027-03-15  3
-
-      Task                    In levels  First on    Was due
-      Change air filters      1-2        2027-02-15  2027-02-24
-      Grease blower bearings  2          2027-03-15  2027-04-09
-
-      Extra labor: 0.00 hours a year (from 12.00 to 12.00)
-      Work brought forward: 0.56 hours, once
-
-    Total for 1 transmitter
-      Tasks planned: 2 (0 overdue, 0 shortened)
-      Conditions that can't be expressed: 0
-      Extra labor: 0.00 hours a year (from 12.00 to 12.00)
-      Work brought forward: 0.56 hours, once
-
-    """
   with_tool(() => {
-    expect run_on(rows, "--visit-day 15") == CommandResult { stdout: report }
+    expect run_on(rows, "--visit-day 15") == prints("visit_day_other_visit.txt")
   })
 }
 
 test "a start after the 28th waits for the visit day, with travel counted" with scenarios {
   rows = "Harbor TV,Check dehydrator,3 months,2026-12-05,20,\n"
     + "Harbor TV,Clean PA cavity,1 year,2026-08-31,240,\n"
-  report = """
-    Harbor TV
-      Start on 2027-03-05 with visit 3 of 4 in the cycle.
-
-      Level  Every      First on    At visit
-      1      3 months   2027-03-05  3
-      2      12 months  2027-06-05  4
-
-      Task              In levels  First on    Was due
-      Check dehydrator  1-2        2027-03-05  2027-03-05
-      Clean PA cavity   2          2027-06-05  2027-08-31
-
-      Extra labor: 0.00 hours a year (from 13.33 to 13.33)
-      Work brought forward: 0.95 hours, once
-
-    Total for 1 transmitter
-      Tasks planned: 2 (0 overdue, 0 shortened)
-      Conditions that can't be expressed: 0
-      Extra labor: 0.00 hours a year (from 13.33 to 13.33)
-      Work brought forward: 0.95 hours, once
-
-    """
   with_tool(() => {
     expect run_on(rows, "--visit-minutes 120 --visit-day 5", start: "2027-01-30")
-      == CommandResult { stdout: report }
+      == prints("visit_day_late_start.txt")
   })
 }
 
 test "the visit day can be the start date and a due date" with scenarios {
   rows = "Mesa FM,Exercise generator,1 month,2027-02-28,45,\n"
     + "Mesa FM,Inspect tower lights,6 months,2026-12-31,60,lamp alarm\n"
-  report = """
-    Mesa FM
-      Start on 2027-03-28 with visit 3 of 6 in the cycle.
-
-      Level  Every     First on    At visit
-      1      1 month   2027-03-28  3
-      2      6 months  2027-06-28  6
-
-      Task                  In levels  First on    Was due
-      Exercise generator    1-2        2027-03-28  2027-03-28
-      Inspect tower lights  2          2027-06-28  2027-06-30
-
-      Extra labor: 0.00 hours a year (from 11.00 to 11.00)
-      Work brought forward: 0.01 hours, once
-
-      Can't be expressed    Condition   In the plan
-      Inspect tower lights  lamp alarm  by its interval only
-
-    Total for 1 transmitter
-      Tasks planned: 2 (0 overdue, 0 shortened)
-      Conditions that can't be expressed: 1
-      Extra labor: 0.00 hours a year (from 11.00 to 11.00)
-      Work brought forward: 0.01 hours, once
-
-    """
   with_tool(() => {
-    expect run_on(rows, "--visit-day 28", start: "2027-03-28") == CommandResult { stdout: report }
+    expect run_on(rows, "--visit-day 28", start: "2027-03-28") == prints("visit_day_on_start.txt")
   })
 }
 
@@ -741,42 +410,8 @@ test "the visit day leaves a plan in days as it is" with scenarios {
   rows = "Butte AM,Check dehydrator,3 months,2026-12-19,20,\n"
     + "Canyon FM,Change air filters,4 weeks,2027-01-20,30,\n"
     + "Canyon FM,Grease blower bearings,12 weeks,2026-12-30,60,\n"
-  report = """
-    Butte AM
-      Start on 2027-03-01 with visit 1 of 1 in the cycle.
-
-      Level  Every     First on    At visit
-      1      3 months  2027-03-01  1
-
-      Task              In levels  First on    Was due
-      Check dehydrator  1          2027-03-01  2027-03-19
-
-      Extra labor: 0.00 hours a year (from 1.33 to 1.33)
-      Work brought forward: 0.07 hours, once
-
-    Canyon FM
-      Start on 2027-02-17 with visit 2 of 3 in the cycle.
-
-      Level  Every    First on    At visit
-      1      28 days  2027-02-17  2
-      2      84 days  2027-03-17  3
-
-      Task                    In levels  First on    Was due
-      Change air filters      1-2        2027-02-17  2027-02-17
-      Grease blower bearings  2          2027-03-17  2027-03-24
-
-      Extra labor: 0.00 hours a year (from 10.87 to 10.87)
-      Work brought forward: 0.08 hours, once
-
-    Total for 2 transmitters
-      Tasks planned: 3 (0 overdue, 0 shortened)
-      Conditions that can't be expressed: 0
-      Extra labor: 0.00 hours a year (from 12.20 to 12.20)
-      Work brought forward: 0.15 hours, once
-
-    """
   with_tool(() => {
-    expect run_on(rows, "--visit-day 1") == CommandResult { stdout: report }
+    expect run_on(rows, "--visit-day 1") == prints("visit_day_plan_in_days.txt")
   })
 }
 
@@ -854,34 +489,8 @@ test "a stray quote on a short row doesn't hide the rows below it" with scenario
 test "a wrapped row with one full-width line, or none, is planned" with scenarios {
   rows = "Ridge FM,Change filter,1m,2027-01-15,30,\"Any of:\nVSWR, arc, heat, smoke, flow\"\n"
     + "Ridge FM,\"Inspect\n6\"\" duct\",3m,2026-12-15,45,\n"
-  report = """
-    Ridge FM
-      Start on 2027-02-15 with visit 2 of 3 in the cycle.
-
-      Level  Every     First on    At visit
-      1      1 month   2027-02-15  2
-      2      3 months  2027-03-15  3
-
-      Task             In levels  First on    Was due
-      Change filter    1-2        2027-02-15  2027-02-15
-      Inspect 6" duct  2          2027-03-15  2027-03-15
-
-      Extra labor: 0.00 hours a year (from 9.00 to 9.00)
-      Work brought forward: 0.00 hours, once
-
-      Can't be expressed  Condition                             In the plan
-      Change filter       Any of: VSWR, arc, heat, smoke, flow  by its interval only
-
-    Total for 1 transmitter
-      Tasks planned: 2 (0 overdue, 0 shortened)
-      Too frequent for any level: 0
-      Conditions that can't be expressed: 1
-      Extra labor: 0.00 hours a year (from 9.00 to 9.00)
-      Work brought forward: 0.00 hours, once
-
-    """
   with_tool(() => {
-    expect run_on(rows, "--intervals 1m,3m,1y") == CommandResult { stdout: report }
+    expect run_on(rows, "--intervals 1m,3m,1y") == prints("wrapped_rows.txt")
   })
 }
 
@@ -896,47 +505,8 @@ test "a properly quoted ditto mark isn't a transmitter" with scenarios {
 
 test "one letter or digit, in any script, is enough for a name or a condition" with scenarios {
   rows = "7,-48V,1m,2027-01-15,30,-\n東京,#2,3m,2026-12-20,60,\n東京,Replace tube,,,,<80%\n"
-  report = """
-    7
-      Start on 2027-02-15 with visit 1 of 1 in the cycle.
-
-      Level  Every    First on    At visit
-      1      1 month  2027-02-15  1
-
-      Task  In levels  First on    Was due
-      -48V  1          2027-02-15  2027-02-15
-
-      Extra labor: 0.00 hours a year (from 6.00 to 6.00)
-      Work brought forward: 0.00 hours, once
-
-      Can't be expressed  Condition  In the plan
-      -48V                -          by its interval only
-
-    東京
-      Start on 2027-03-20 with visit 1 of 1 in the cycle.
-
-      Level  Every     First on    At visit
-      2      3 months  2027-03-20  1
-
-      Task  In levels  First on    Was due
-      #2    2          2027-03-20  2027-03-20
-
-      Extra labor: 0.00 hours a year (from 4.00 to 4.00)
-      Work brought forward: 0.00 hours, once
-
-      Can't be expressed  Condition  In the plan
-      Replace tube        <80%       no
-
-    Total for 2 transmitters
-      Tasks planned: 2 (0 overdue, 0 shortened)
-      Too frequent for any level: 0
-      Conditions that can't be expressed: 2
-      Extra labor: 0.00 hours a year (from 10.00 to 10.00)
-      Work brought forward: 0.00 hours, once
-
-    """
   with_tool(() => {
-    expect run_on(rows, "--intervals 1m,3m,1y") == CommandResult { stdout: report }
+    expect run_on(rows, "--intervals 1m,3m,1y") == prints("short_names.txt")
   })
 }
 
@@ -949,29 +519,8 @@ test "a dash under condition doesn't let a forgotten interval through" with scen
 test "columns that are ignored may share a heading" with scenarios {
   list = "Notes,{header.trim()},Notes,Checked by,checked_by\n"
     + "see manual,Ridge FM,Change filter,1m,2027-01-15,30,,spares on site,day shift,night shift\n"
-  report = """
-    Ridge FM
-      Start on 2027-02-15 with visit 1 of 1 in the cycle.
-
-      Level  Every    First on    At visit
-      1      1 month  2027-02-15  1
-
-      Task           In levels  First on    Was due
-      Change filter  1          2027-02-15  2027-02-15
-
-      Extra labor: 0.00 hours a year (from 6.00 to 6.00)
-      Work brought forward: 0.00 hours, once
-
-    Total for 1 transmitter
-      Tasks planned: 1 (0 overdue, 0 shortened)
-      Too frequent for any level: 0
-      Conditions that can't be expressed: 0
-      Extra labor: 0.00 hours a year (from 6.00 to 6.00)
-      Work brought forward: 0.00 hours, once
-
-    """
   with_tool(() => {
-    expect run_on_list(list, "--intervals 1m,3m,1y") == CommandResult { stdout: report }
+    expect run_on_list(list, "--intervals 1m,3m,1y") == prints("ignored_columns.txt")
   })
 }
 
