@@ -1,6 +1,6 @@
 // The levels and the starting point that the program chooses, and the options that steer it.
 import server/scenarios
-import ../main { run_on, with_tool }
+import ../main { prints, run_on, with_tool }
 
 test "there are four levels unless the user says otherwise" with scenarios {
   rows = "N,A,1d,,5,\nN,B,2d,,5,\nN,C,4d,,5,\nN,D,8d,,5,\nN,E,16d,,5,\n"
@@ -34,6 +34,15 @@ test "months are kept unless the new system or the start date rules them out" wi
   })
 }
 
+test "an overdue task brings its whole service into the first visit" with scenarios {
+  rows = "Ridge FM,Change air filters,1 month,2027-01-20,30,\n"
+    + "Ridge FM,Test interlocks,3 months,,20,\n"
+    + "Ridge FM,Clean PA cavity,1 year,2026-01-15,240,\n"
+  with_tool(() => {
+    expect run_on(rows, "--levels 2") == prints("overdue_tasks.txt")
+  })
+}
+
 test "travel counts against more frequent visits, and is in the extra labor" with scenarios {
   rows = "N,Fan,30d,,6,\nN,Mast,50d,,600,\n"
   with_tool(() => {
@@ -58,5 +67,21 @@ test "travel counts against an earlier start, and is in the work brought forward
     // An overdue mast called for a trip anyway, so only the fan is early.
     forced = run_on("{fan}N,Mast,90d,,600,\n", "--visit-minutes 600").stdout
     expect forced.ends_with("Work brought forward: 0.08 hours, once\n")
+  })
+}
+
+test "with --days-only, months count as short as they can be" with scenarios {
+  rows = "Harbor TV,Check coolant,1 month,2027-01-10,20,\n"
+    + "Harbor TV,Clean heat exchanger,3 months,2026-12-15,90,\n"
+  with_tool(() => {
+    expect run_on(rows, "--days-only") == prints("days_only.txt")
+  })
+}
+
+test "after the 28th, only a transmitter with work due that month counts days" with scenarios {
+  rows = "Mesa FM,Check dehydrator,3 months,2026-10-31,20,\n"
+    + "Butte AM,Check dehydrator,3 months,2026-11-30,20,\n"
+  with_tool(() => {
+    expect run_on(rows, start: "2027-01-29") == prints("late_start_in_days.txt")
   })
 }

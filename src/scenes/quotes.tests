@@ -41,3 +41,8 @@ test "a stray quote on a short row doesn't hide the rows below it" with scenario
     + "Ridge FM,Inspect duct 6\",1y,2027-01-15,30,\n"
   with_tool(() => expect_refused(list, ["2: {stray_quote}"]))
 }
+
+test "a stray quote in the header doesn't hide the only row" with scenarios {
+  list = "{header.trim()},\"notes\nRidge FM,Inspect duct 6\",1y,2027-01-15,30,,\n"
+  with_tool(() => expect_refused(list, ["1: {stray_quote}"]))
+}

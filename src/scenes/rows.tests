@@ -5,6 +5,15 @@ import ../main { expect_refused, prints, run_on, run_on_list, with_tool }
 
 const filter_row = "TX 1,Change filter,1 month,2027-01-10,30,\n"
 
+test "a spreadsheet's export is planned, with its own separator and order" with scenarios {
+  list = "\u{feff}Task;Minutes;Transmitter;Last done;Interval;Condition\r\n"
+    + "Check fans, belts;6;Summit FM;2027-01-22;30 days;\r\n"
+    + "Inspect mast;600;Summit FM;2027-01-12;50 days;ice over 1,5 cm\r\n"
+  with_tool(() => {
+    expect run_on_list(list, "--visit-minutes 1440") == prints("spreadsheet_export.txt")
+  })
+}
+
 test "columns that are ignored may share a heading" with scenarios {
   list = "Notes,{header.trim()},Notes,Checked by,checked_by\n"
     + "see manual,Ridge FM,Change filter,1m,2027-01-15,30,,spares on site,day shift,night shift\n"
@@ -50,4 +59,10 @@ test "a dash under condition doesn't let a forgotten interval through" with scen
   list = "{header}Ridge FM,Change filter,1m,2027-01-15,30,-\n"
     + "Ridge FM,Check coolant,,2026-01-15,30,-\n"
   with_tool(() => expect_refused(list, ["3: the task needs an interval or a condition"]))
+}
+
+test "a task may have been done on the start date, but not after it" with scenarios {
+  rows = "Ridge FM,Change air filters,1 month,2027-02-01,30,\n"
+    + "Ridge FM,Clean PA cavity,1 year,2027-02-02,240,\n"
+  with_tool(() => expect_refused("{header}{rows}", ["3: last_done is after the start date"]))
 }

@@ -61,6 +61,15 @@ test "only the transmitters whose work can't wait are off the visit day" with sc
   })
 }
 
+test "a plan that's off the visit day says why, under its tasks" with scenarios {
+  rows = "Valley AM,Check dehydrator,3 months,2026-11-09,20,\n"
+    + "Canyon FM,Check dehydrator,3 months,2026-10-20,20,\n"
+    + "Butte AM,Check dehydrator,3 months,2026-11-12,20,\n"
+  with_tool(() => {
+    expect run_on(rows, "--intervals 1m,3m --visit-day 10") == prints("visit_day_missed.txt")
+  })
+}
+
 test "a start after the 28th waits for the visit day, with travel counted" with scenarios {
   rows = "Harbor TV,Check dehydrator,3 months,2026-12-05,20,\n"
     + "Harbor TV,Clean PA cavity,1 year,2026-08-31,240,\n"
