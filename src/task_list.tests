@@ -102,6 +102,27 @@ test "each kind of bad row is refused, with its line" {
   expect refusal("{header}N,Fan,7d,,5,\n{example_of(bad)}\n") == "3: {bad.message}"
 }
 
+test "a row with several mistakes is refused for the first" {
+  cases: List<(Str, BadRow)> = [
+    (",,soon,never,0,\"\n,,,,,,\",", :wrong_length),
+    (",,soon,never,0,\"\n,,,,,\"", :stray_quote),
+    (",,soon,never,0,", :no_transmitter),
+    ("-,,soon,never,0,", :transmitter_mark),
+    ("N,,soon,never,0,", :no_task),
+    ("N,-,,never,0,", :task_mark),
+    ("N,Fan,,never,0,", :repeated),
+    ("N,Fan,soon,never,0,", :repeated),
+    ("N,Pump,,never,0,", :no_trigger),
+    ("N,Pump,soon,never,0,", :interval),
+    ("N,Pump,7d,never,0,", :minutes),
+    ("N,Pump,8000y,2027-02-02,5,", :done_after_start),
+  ]
+
+  for (line, first) in cases {
+    expect refusal("{header}N,Fan,7d,,5,\n{line}\n") == "3: {first.message}"
+  }
+}
+
 test "every bad row is named, up to the first broken one" {
   expect refusal("{header}N,,7d,,5,\nN,Fan,7d,,5,\nN,Pump,,,,\nN,\"Tube\n")
     == "2: the task has no name; 4: the task needs an interval or a condition; 5: a quote isn't closed"
@@ -272,6 +293,22 @@ test "a heading may have several lines, unless it has taken in every row" {
   expect refusal("{header.trim()},\"part\nnumber\"\nN,Fan,7d,,5,,F1\n") == "accepted"
   expect refusal("{header.trim()},\"notes\nN,Rack 19\",7d,,5,,\n")
     == "1: {BadRow.stray_quote.message}"
+}
+
+test "a bad or broken row counts as a row under a wrapped heading, and a blank one doesn't" {
+  wrapped = "{header.trim()},\"part\nnumber\"\n , ,\n"
+  expect refusal(wrapped) == "1: {BadRow.stray_quote.message}"
+  expect refusal("{wrapped}N,Fan\n") == "4: {BadRow.wrong_length.message}"
+  expect refusal("{wrapped}N,\"Fan\n") == "4: a quote isn't closed"
+}
+
+test "a header that hides rows is named once, unless it lacks a column" {
+  joined = "{header.trim()},\"notes\nN,Fan,7d,,5,,6\"\n"
+  named = "1: {BadRow.stray_quote.message}"
+  expect refusal(joined) == named
+  expect refusal("{joined}N,,7d,,5,,\n") == "{named}; 3: {BadRow.no_task.message}"
+  expect refusal("{joined}N,\"Pump\n") == "{named}; 3: a quote isn't closed"
+  expect refusal(joined.replace("minutes", "hours")) == "1: the header lacks minutes"
 }
 
 test "commas in a heading or a cell aren't taken for the separator" {
