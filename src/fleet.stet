@@ -8,7 +8,7 @@ import ./task { Task, Transmitter }
 pub spec fn accounts_for(transmitters: [Transmitter], rows: [Row]) -> Bool {
   have_different_names(transmitters)
     and (every row in rows {
-      row.has_trigger() and has_name(transmitters, row.transmitter)
+      row.describes_some_work() and has_transmitter_named(transmitters, row.transmitter)
     })
     and every transmitter in transmitters {
       is_made_of(transmitter, rows_of(rows, key_of(transmitter.name)))
@@ -23,7 +23,7 @@ pub spec fn have_different_names(transmitters: [Transmitter]) -> Bool {
   }
 }
 
-pub spec fn has_name(transmitters: [Transmitter], name: Str) -> Bool {
+pub spec fn has_transmitter_named(transmitters: [Transmitter], name: Str) -> Bool {
   any transmitter in transmitters { key_of(transmitter.name) == key_of(name) }
 }
 
@@ -53,7 +53,7 @@ pub type Fleet {
   pub readonly rows: ProofOnly<List<Row>> = proof_only([]),
 }
   claim every row in @rows {
-    row.has_trigger() and @by_key.has(names.key(row.transmitter))
+    row.describes_some_work() and @by_key.has(names.key(row.transmitter))
   }
   claim every key, transmitter in @by_key {
     key_of(transmitter.name) == key.bytes and is_made_of(transmitter, rows_of(@rows, key.bytes))
@@ -79,9 +79,7 @@ pub fn Fleet.add(edit self, row: Row, start: Date) {
   if task_key.is_empty() { fail BadRow.no_task }
   if not names.has_letter_or_digit(row.task) { fail BadRow.task_mark }
   if not @seen.add((key, task_key)) { fail BadRow.repeated }
-  if not row.has_interval() and not names.has_letter_or_digit(row.condition) {
-    fail BadRow.no_trigger
-  }
+  if not row.has_trigger() { fail BadRow.no_trigger }
 
   task: Task? = if row.has_interval() { row.to_task(start) } else { none }
 

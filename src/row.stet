@@ -3,6 +3,7 @@ import time { Date }
 import ./calendar
 import ./interval { Interval }
 import ./levels { Minutes }
+import ./names
 import ./task { Condition, Task }
 
 // The cells have no spaces around them, so a blank one is empty.
@@ -35,6 +36,9 @@ pub fn Row.has_interval(self) -> Bool { not @interval.is_empty() }
 
 pub fn Row.has_condition(self) -> Bool { not @condition.is_empty() }
 
+// Something says when to do the task. A condition that's only a mark, such as a dash, doesn't.
+pub fn Row.has_trigger(self) -> Bool { @has_interval() or names.has_letter_or_digit(@condition) }
+
 pub spec fn Row.describes_task(self, task: Task) -> Bool {
   task.name == @task
     and Interval.parse(@interval) == task.interval
@@ -55,7 +59,8 @@ pub spec fn Row.describes_condition(self, condition: Condition) -> Bool {
     and condition.has_interval == (@interval != "")
 }
 
-pub spec fn Row.has_trigger(self) -> Bool { @interval != "" or @condition != "" }
+// It gives a task, a condition or both, so it leaves a trace in its transmitter.
+pub spec fn Row.describes_some_work(self) -> Bool { @interval != "" or @condition != "" }
 
 pub fn Row.to_condition(self) -> Condition {
   Condition { task: @task, trigger: @condition, has_interval: @has_interval() }
