@@ -1,8 +1,7 @@
 // Gathers the rows of the task list by transmitter.
-import time { Date }
 import ./names
-import ./row { BadRow, Row }
-import ./task { Task, Transmitter }
+import ./row { GoodRow, Row }
+import ./task { Transmitter }
 
 // Each row belongs to exactly one of the transmitters, which has just what its own rows describe.
 pub spec fn accounts_for(transmitters: [Transmitter], rows: [Row]) -> Bool {
@@ -48,8 +47,6 @@ pub spec fn is_made_of(transmitter: Transmitter, rows: [Row]) -> Bool {
 
 pub type Fleet {
   by_key: Map<Text, Transmitter> = Map(),
-  // The keys of each transmitter and task that has been named, even in a row that was refused.
-  seen: Set<(Text, Text)> = Set(),
   pub readonly rows: ProofOnly<List<Row>> = proof_only([]),
 }
   claim every row in @rows {
@@ -70,42 +67,22 @@ pub fn Fleet.new() -> Fleet {
 
 pub fn Fleet.is_empty(self) -> Bool { @by_key.is_empty() }
 
-pub fn Fleet.add(edit self, row: Row, start: Date) {
-  claim if succeeds { @rows == old @rows + [row] }
+pub fn Fleet.add(edit self, good: GoodRow) {
+  claim @rows == old @rows + [good.row]
 
-  (key, task_key) = (names.key(row.transmitter), names.key(row.task))
-  if key.is_empty() { fail BadRow.no_transmitter }
-  if not names.has_letter_or_digit(row.transmitter) { fail BadRow.transmitter_mark }
-  if task_key.is_empty() { fail BadRow.no_task }
-  if not names.has_letter_or_digit(row.task) { fail BadRow.task_mark }
-  if not @seen.add((key, task_key)) { fail BadRow.repeated }
-  if not row.has_trigger() { fail BadRow.no_trigger }
-
-  task: Task? = if row.has_interval() { row.to_task(start) } else { none }
-
+  key = good.transmitter_key
   spec earlier = rows_of(@rows, key.bytes)
-  edit transmitter = @by_key.get_or_insert(key, Transmitter { name: row.transmitter })
-  add_work(edit transmitter, row, task, proof_only(earlier))
-  @rows = proof_only(@rows + [row])
+  edit transmitter = @by_key.get_or_insert(key, Transmitter { name: good.row.transmitter })
+  add_work(edit transmitter, good, proof_only(earlier))
+  @rows = proof_only(@rows + [good.row])
 }
 
-fn add_work(
-  edit transmitter: Transmitter,
-  row: Row,
-  take task: Task?,
-  earlier: ProofOnly<List<Row>>,
-) {
+fn add_work(edit transmitter: Transmitter, good: GoodRow, earlier: ProofOnly<List<Row>>) {
   proved require is_made_of(transmitter, earlier)
-  proved require if task is some(timed) {
-    row.has_interval() and row.describes_task(timed)
-  } else {
-    not row.has_interval()
-  }
+  claim is_made_of(transmitter, earlier + [good.row]) and transmitter.name == old transmitter.name
 
-  claim is_made_of(transmitter, earlier + [row]) and transmitter.name == old transmitter.name
-
-  if take task is some(timed) { transmitter.tasks.push(timed) }
-  if row.has_condition() { transmitter.conditions.push(row.to_condition()) }
+  if good.task is some(timed) { transmitter.tasks.push(timed) }
+  if good.row.has_condition() { transmitter.conditions.push(good.row.to_condition()) }
 }
 
 // Returns the transmitters, and the tasks of each, in the order that they first appear.

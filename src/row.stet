@@ -1,9 +1,9 @@
-// One row of the task list, and the task that it describes.
+// One row of the task list, and all that it takes to be a good one.
 import time { Date }
 import ./calendar
 import ./interval { Interval }
 import ./levels { Minutes }
-import ./names
+import ./names { has_letter_or_digit }
 import ./task { Condition, Task }
 
 // The cells have no spaces around them, so a blank one is empty.
@@ -32,13 +32,6 @@ pub table BadRow   | message: Str {
   due_too_late     | "the task is next due after the year 9999"
 }
 
-pub fn Row.has_interval(self) -> Bool { not @interval.is_empty() }
-
-pub fn Row.has_condition(self) -> Bool { not @condition.is_empty() }
-
-// Something says when to do the task. A condition that's only a mark, such as a dash, doesn't.
-pub fn Row.has_trigger(self) -> Bool { @has_interval() or names.has_letter_or_digit(@condition) }
-
 pub spec fn Row.describes_task(self, task: Task) -> Bool {
   task.name == @task
     and Interval.parse(@interval) == task.interval
@@ -62,11 +55,52 @@ pub spec fn Row.describes_condition(self, condition: Condition) -> Bool {
 // It gives a task, a condition or both, so it leaves a trace in its transmitter.
 pub spec fn Row.describes_some_work(self) -> Bool { @interval != "" or @condition != "" }
 
+// A row that has passed every check. It has a task if it has an interval.
+pub type GoodRow {
+  pub readonly row: Row,
+  pub readonly transmitter_key: Text,
+  pub readonly task: Task?,
+}
+  claim @transmitter_key == names.key(@row.transmitter)
+  claim has_letter_or_digit(@row.transmitter) and has_letter_or_digit(@row.task)
+  claim @row.has_trigger() and @row.describes_some_work()
+  claim if @task is some(timed) {
+    @row.has_interval() and @row.describes_task(timed)
+  } else {
+    not @row.has_interval()
+  }
+
+// The keys of each transmitter and task that has been named, even in a row that was refused.
+pub type SeenNames = Set<(Text, Text)>
+
+// Fails with the row's first mistake.
+pub fn Row.checked(take self, edit seen: SeenNames, start: Date) -> GoodRow {
+  claim if succeeds { result.row == old self }
+
+  (transmitter_key, task_key) = (names.key(@transmitter), names.key(@task))
+  if transmitter_key.is_empty() { fail BadRow.no_transmitter }
+  if not has_letter_or_digit(@transmitter) { fail BadRow.transmitter_mark }
+  if task_key.is_empty() { fail BadRow.no_task }
+  if not has_letter_or_digit(@task) { fail BadRow.task_mark }
+  if not seen.add((transmitter_key, task_key)) { fail BadRow.repeated }
+  if not @has_trigger() { fail BadRow.no_trigger }
+
+  task: Task? = if @has_interval() { @to_task(start) } else { none }
+  GoodRow { row: self, transmitter_key, task }
+}
+
+pub fn Row.has_interval(self) -> Bool { not @interval.is_empty() }
+
+pub fn Row.has_condition(self) -> Bool { not @condition.is_empty() }
+
+// Something says when to do the task. A condition that's only a mark, such as a dash, doesn't.
+pub fn Row.has_trigger(self) -> Bool { @has_interval() or has_letter_or_digit(@condition) }
+
 pub fn Row.to_condition(self) -> Condition {
   Condition { task: @task, trigger: @condition, has_interval: @has_interval() }
 }
 
-pub fn Row.to_task(self, start: Date) -> Task {
+fn Row.to_task(self, start: Date) -> Task {
   claim if succeeds { @describes_task(result) }
 
   // No date in the list puts a task off for more than one interval from the start.

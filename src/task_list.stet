@@ -3,7 +3,7 @@ import csv
 import time { Date }
 import unicode
 import ./fleet { Fleet }
-import ./row { BadRow, Row }
+import ./row { BadRow, Row, SeenNames }
 import ./sheet { Line, Sheet }
 import ./task { Transmitter }
 
@@ -27,7 +27,7 @@ pub fn parse(text: Str, start: Date) -> List<Transmitter> {
   claim if succeeds { is_read_from(result, text) }
 
   separator = separator_of(text)
-  var found = Fleet.new(), problems = List<Problem>()
+  var found = Fleet.new(), seen: SeenNames = Set(), problems = List<Problem>()
   spec whole = csv.table_of(csv.without_bom(text, true), separator)
   spec var so_far = Sheet { separator, header: Line { cells: [] }, lines: [] }
   {
@@ -59,7 +59,9 @@ pub fn parse(text: Str, start: Date) -> List<Transmitter> {
         continue
       }
 
-      found.add(row_of(reader.row, columns, proof_only(so_far.header)), start) catch bad {
+      found.add(
+        row_of(reader.row, columns, proof_only(so_far.header)).checked(edit seen, start)
+      ) catch bad {
         problems.push(problem_at(reader.line, bad))
       }
     }
