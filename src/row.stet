@@ -1,9 +1,12 @@
 // One row of the task list, and all that it takes to be a good one.
 import time { Date }
 import ./calendar
+import ./columns { Header }
 import ./interval { Interval }
 import ./levels { Minutes }
 import ./names { has_letter_or_digit }
+import ./quotes
+import ./sheet { Line }
 import ./task { Condition, Task }
 
 // The cells have no spaces around them, so a blank one is empty.
@@ -73,7 +76,25 @@ pub type GoodRow {
 // The keys of each transmitter and task that has been named, even in a row that was refused.
 pub type SeenNames = Set<(Text, Text)>
 
-// Fails with the row's first mistake.
+// Fails if the cells aren't one whole row.
+pub fn Row.under(header: Header, cells: [Text]) -> Row {
+  claim if succeeds {
+    cells.size == header.typed.cells.size and result == Line { cells }.row_under(header.typed)
+  }
+
+  if cells.size != header.width() { fail BadRow.wrong_length }
+  if quotes.hides_rows(cells, header.separator) { fail BadRow.stray_quote }
+  Row {
+    transmitter: header.cell_of(cells, :transmitter),
+    task: header.cell_of(cells, :task),
+    interval: header.cell_of(cells, :interval),
+    last_done: header.cell_of(cells, :last_done),
+    minutes: header.cell_of(cells, :minutes),
+    condition: header.cell_of(cells, :condition),
+  }
+}
+
+// Fails with the first mistake in what the row says.
 pub fn Row.checked(take self, edit seen: SeenNames, start: Date) -> GoodRow {
   claim if succeeds { result.row == old self }
 

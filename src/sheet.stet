@@ -23,7 +23,7 @@ pub spec fn Sheet.has_whole_rows(self) -> Bool {
 // Each is there just once, so there's no doubt which cell is meant.
 pub spec fn Line.names_every_column(self) -> Bool {
   every name in ["transmitter", "task", "interval", "last_done", "minutes", "condition"] {
-    @column_names().count(each => each == name) == 1
+    @headings().count(each => each == name) == 1
   }
 }
 
@@ -54,10 +54,10 @@ pub spec fn Line.row_under(self, header: Line) -> Row {
 }
 
 pub spec fn Line.cell_under(self, header: Line, name: Str) -> Text {
-  at = header.column_names().find_where(each => each == name) else return ""
+  at = header.headings().find_where(each => each == name) else return ""
   if at < @cells.size { unicode.trim(@cells[at]) } else { "" }
 }
 
-pub spec fn Line.column_names(self) -> [Text] {
+pub spec fn Line.headings(self) -> [Text] {
   @cells.map(heading => heading.trim().lower_ascii().replace(" ", "_"))
 }

@@ -1,3 +1,5 @@
+import unicode
+import ./columns { Column }
 import ./helpers { date, header, invisibles, spaces, span }
 import ./task { Condition, Task }
 
