@@ -65,8 +65,6 @@ pub fn Fleet.new() -> Fleet {
   Fleet {}
 }
 
-pub fn Fleet.is_empty(self) -> Bool { @by_key.is_empty() }
-
 pub fn Fleet.add(edit self, good: GoodRow) {
   claim @rows == old @rows + [good.row]
 

@@ -3,9 +3,10 @@ import csv
 import time { Date }
 import ./columns { Header }
 import ./fleet { Fleet }
-import ./quotes { hides_rows, is_wrapped }
+import ./quotes
 import ./row { BadRow, Row, SeenNames }
-import ./sheet { Line, Sheet }
+import ./sheet { Sheet }
+import ./sheet_reader { SheetReader }
 import ./task { Transmitter }
 
 pub data Problem { line: Size, message: Text }
@@ -26,51 +27,72 @@ pub fn parse(text: Str, start: Date) -> List<Transmitter> {
   claim if succeeds { is_read_from(result, text) }
 
   separator = columns.separator_of(text)
-  var found = Fleet.new(), seen: SeenNames = Set(), problems = List<Problem>()
-  spec whole = csv.table_of(csv.without_bom(text, true), separator)
-  spec var so_far = Sheet { separator, header: Line { cells: [] }, lines: [] }
+  var problems = List<Problem>()
   {
-    // A named reader won't do. It refuses any repeated heading, and stops at a row of the wrong
-    // length.
-    var reader = csv.reader(text, separator)
-    _ = reader.next()
-    (headings, header_line) = (reader.row, reader.line)
-    spec so_far = Sheet { separator, header: Line { cells: headings }, lines: [] }
-    if hides_rows(headings, separator) { problems.push(problem_at(header_line, :stray_quote)) }
-    header = Header.new(headings, separator) catch bad {
-      fail Refused {
-        problems: bad.messages().map(message => Problem { line: header_line, message }),
-      }
-    }
-
-    while reader.next() {
-      invariant not reader.is_exact() and reader.separator_byte() == separator
-      invariant so_far.separator == separator and so_far.header.names_every_column()
-      invariant whole == so_far.table() + csv.table_of(reader.remaining(), separator)
-      invariant so_far.lines.size + reader.remaining().size <= text.size
-      invariant if problems.is_empty() { found.rows == so_far.rows() and so_far.has_whole_rows() }
-
-      spec so_far = Sheet { ..so_far, lines: so_far.lines + [Line { cells: reader.row }] }
-      if reader.row.all(value => is_white_space(value)) { continue }
-      found.add(Row.under(header, reader.row).checked(edit seen, start)) catch bad {
-        problems.push(problem_at(reader.line, bad))
-      }
-    }
-
-    // If a heading has taken in every row, the header has no true width for `hides_rows` to go by.
-    if is_wrapped(headings) and found.is_empty() and problems.is_empty() {
-      problems.push(problem_at(header_line, :stray_quote))
-    }
+    var reader = SheetReader.at_header(text, separator)
+    header = read_header(reader, separator, edit problems)
+    found = read_rows(edit reader, header, start, edit problems)
+    if problems.is_empty() { return found.transmitters() }
   } catch csv.ParseError(e) {
     problems.push(Problem { line: e.line, message: "{e.kind.message()}" })
   }
 
-  if not problems.is_empty() { fail Refused { problems } }
-  prove so_far.is_all_of(text)
-  found.transmitters()
+  fail Refused { problems }
 }
 
-fn problem_at(line: Size, bad: BadRow) -> Problem { Problem { line, message: bad.message } }
+// Refuses the list at once if a column is missing or repeated, since no row could then be read.
+fn read_header(
+  reader: SheetReader,
+  separator: csv.Separator,
+  edit problems: List<Problem>,
+) -> Header {
+  claim if succeeds { result.typed.cells == reader.cells() }
 
-// `is_blank` won't do, since it lets zero-width characters through.
-fn is_white_space(value: Str) -> Bool { value.chars.all(c => c.is_space()) }
+  cells = reader.cells()
+  header = Header.new(cells, separator) catch bad {
+    fail Refused { problems: bad.messages().map(message => problem_at(reader, message)) }
+  }
+
+  // If a heading has taken in every row, the header has no true width for `hides_rows` to go by.
+  may_hide_every_row = quotes.is_wrapped(cells) and not reader.has_more_rows()
+  if may_hide_every_row or quotes.hides_rows(cells, separator) {
+    problems.push(problem_at(reader, BadRow.stray_quote.message))
+  }
+
+  header
+}
+
+// Gathers the good rows, and adds a problem for each bad one.
+fn read_rows(
+  edit reader: SheetReader,
+  header: Header,
+  start: Date,
+  edit problems: List<Problem>,
+) -> Fleet {
+  proved require reader.so_far.header == header.typed and reader.so_far.lines.size == 0
+  claim if succeeds and problems.is_empty() {
+    reader.so_far.is_all_of(old reader.text) and result.rows == reader.so_far.rows()
+  }
+
+  var found = Fleet.new(), seen: SeenNames = Set()
+  while reader.next() {
+    invariant reader.text == old reader.text and reader.so_far.header == header.typed
+    invariant if problems.is_empty() {
+      found.rows == reader.so_far.rows() and reader.so_far.has_whole_rows()
+    }
+
+    if reader.is_at_blank_row() { continue }
+    good = Row.under(header, reader.cells()).checked(edit seen, start) catch bad {
+      problems.push(problem_at(reader, bad.message))
+      continue
+    }
+
+    found.add(good)
+  }
+
+  found
+}
+
+fn problem_at(reader: SheetReader, message: Str) -> Problem {
+  Problem { line: reader.line(), message }
+}
