@@ -44,7 +44,7 @@ test "each separator is recognized" {
     == parse(text, date("2027-02-01"))
 }
 
-test "a second column of one name isn't ignored" {
+test "each of the six columns is refused if it's repeated" {
   name = each(Column.all).name
   heading: Text = each("{name}", " {name.upper_ascii().replace("_", " ")} ")
   expect refusal(each("{heading},{header}", "{header.trim()},x,{heading},x,{heading}\n"))
@@ -179,7 +179,7 @@ test "two stray quotes don't hide the rows between them" {
   expect refusal("{header}N,Fan,7d,,5,noisy\n{hidden}") == "3: {BadRow.stray_quote.message}"
 }
 
-test "wherever quotes stray, a list is refused or has all its tasks" {
+test "wherever quotes stray in whole rows, a list is refused or has all its tasks" {
   (shift, separator) = (each(0..7), each(",", "\t"))
   lines = [
     "transmitter,task,interval,last_done,minutes,condition,notes",
@@ -187,10 +187,7 @@ test "wherever quotes stray, a list is refused or has all its tasks" {
     "N,Tube,,,,worn,spare",
     "S,Pump,1m,,5,,",
     "S,Mast,1y,2027-01-01,5,,tall",
-  ].map(line => {
-    cells = cells_of(line)
-    cells[shift..] + cells[..shift]
-  })
+  ].map(line => rotated(cells_of(line), shift))
 
   for opened in 0..35 {
     for closed in 0..35 {
@@ -222,13 +219,16 @@ test "wherever ditto marks stand, a list is refused or has all its tasks" {
       if ((marks >> bit) & 1) == 1 { marked[1 + bit / 3][5 + bit % 3] = "\"" }
     }
 
-    text = marked.map(cells => (cells[shift..] + cells[..shift]).join(",")).join("\n")
+    text = marked.map(cells => rotated(cells, shift).join(",")).join("\n")
     found = parse(text, date("2027-02-01")) catch _ { continue }
     expect found.map(site => site.tasks.size) == [2, 2]
   }
 }
 
 fn cells_of(line: Str) -> List<Text> { line.split(',').map(cell => copy cell) }
+
+// Moves the first `shift` columns to the end.
+fn rotated(cells: [Text], shift: Size) -> List<Text> { cells[shift..] + cells[..shift] }
 
 type SeparatorCount = Int where 0 <= it <= 8
 
@@ -241,7 +241,7 @@ fn Wrapped.text(self, separator: csv.Separator, ending: Str) -> Text {
 
 fn as_csv(cells: [Text], shift: CellAt, separator: csv.Separator) -> Text {
   var writer = csv.Writer.for_programs(separator)
-  writer.write_row(cells[shift..] + cells[..shift])
+  writer.write_row(rotated(cells, shift))
   writer.take_text()
 }
 
@@ -286,7 +286,7 @@ test "a cell may have several lines, or many separators" {
     == [Condition { task: "Fan", trigger, has_interval: false }]
 }
 
-test "one cell's separators don't count against another's lines" {
+test "a wrapped row is accepted if only its last line is full width" {
   expect refusal("{header.trim()},parts\nN,Fan,,,,\"hot\nor worn\",\"a,b,c,d,e,f,g\"\n")
     == "accepted"
 }
@@ -351,7 +351,7 @@ test "a good list is read the same, whatever its separator and its free text" (
   }
 
   var writer = csv.Writer.for_programs(each(',', ';', '\t', '|'))
-  for cells in lines { writer.write_row(cells[shift..] + cells[..shift]) }
+  for cells in lines { writer.write_row(rotated(cells, shift)) }
   found = parse(writer.take_text(), date("2027-02-01"))
   expect found.flat_map(site => site.conditions) == expected
 }
@@ -415,10 +415,7 @@ test "rows share a transmitter just when they mean the same name" (names: List<T
   expect rows(text).map(site => (site.name, site.tasks.map(task => task.name))) == expected.values()
 }
 
-test "a name is refused just when it's empty or a repeat, however it's typed" (
-  site: Typed,
-  task: Typed,
-) {
+test "how a name is typed never changes whether it's empty or a repeat" (site: Typed, task: Typed) {
   text = "{header}TX 1,TX 1,7d,,5,\n\"{site.spelling()}\",\"{task.spelling()}\",7d,,5,\n"
   expect refusal(text) == match (site.meant, task.meant) {
     (:nothing, _) => "3: {BadRow.no_transmitter.message}"
