@@ -112,7 +112,7 @@ These hold for every list that's accepted, from the text that's read to the plan
 - A task that fits no level is set aside as too frequent, and isn't in the plan. No other task is set aside.
 - The whole run is refused if the levels are months, the start is after the 28th, and a task that fits a level is overdue or due by that month's end. Planning fails for no other reason.
 
-**With `--visit-day N`** ([plan](src/plan.stet) and [promises](src/promises.stet))
+**With `--visit-day N`** ([plan](src/plan.stet), [its proofs](src/proofs/plan.stet) and [promises](src/promises.stet))
 - All of the above still holds.
 - A plan in months has every visit on the Nth, unless one of its tasks is due before the first Nth on or after the start date. An overdue task counts as due on the start date.
 

@@ -1,0 +1,111 @@
+part of plan
+
+// These two compare a plan with the one that's made without a visit day, on the same terms
+// otherwise.
+pub proof fn visit_day_changes_no_level(tasks: [Task], terms: Terms) {
+  spec without = Terms { ..terms, visit_day: none }
+
+  require tasks.size >= 1
+  require every task in tasks { terms.has_level_for(task) and terms.starts_in_time_for(task) }
+
+  claim if make(tasks, terms) returns made and make(tasks, without) returns usual {
+    promises.have_the_same_levels(made, usual)
+  }
+
+  levels_ignore_the_visit_day(tasks, terms)
+}
+
+pub proof fn visit_day_leaves_other_plans_alone(tasks: [Task], terms: Terms) {
+  spec without = Terms { ..terms, visit_day: none }
+
+  require tasks.size >= 1
+  require every task in tasks { terms.has_level_for(task) and terms.starts_in_time_for(task) }
+
+  claim if make(tasks, terms) returns made and make(tasks, without) returns usual {
+    promises.takes_the_visit_day(usual, tasks, terms) or made == usual
+  }
+
+  levels_ignore_the_visit_day(tasks, terms)
+  visit_day_changes_no_level(tasks, terms)
+  spec unit = unit_for(tasks, terms)
+  if visit_day_for(tasks, unit, terms) is none {
+    prove if make(tasks, terms) returns made and make(tasks, without) returns usual {
+      made.services == usual.services
+    }
+  }
+}
+
+proof fn levels_ignore_the_visit_day(tasks: [Task], terms: Terms) {
+  spec without = Terms { ..terms, visit_day: none }
+  spec unit = unit_for(tasks, terms)
+
+  require tasks.size >= 1
+  require every task in tasks { terms.has_level_for(task) and terms.starts_in_time_for(task) }
+
+  claim unit_for(tasks, without) == unit
+  claim if levels_for(tasks, unit, terms) returns nested
+      and levels_for(tasks, unit, without) returns other {
+    identical(nested, other)
+  }
+}
+
+proof fn every_task_comes_round_in_time(plan: Plan) {
+  require promises.lengthens_no_interval(plan), promises.keeps_months_to_the_28th(plan)
+  require every service in plan.services {
+    service.interval.unit == plan.services[0].interval.unit
+      and service.interval.count % plan.services[0].interval.count == 0
+  }
+
+  claim promises.never_leaves_a_task_waiting(plan)
+
+  prove every placed in plan.placements {
+    every visit: Int { promises.is_done_again_in_time(plan, placed, visit) }
+  } by {
+    task_comes_round_in_time(plan, placed, visit)
+  }
+}
+
+proof fn task_comes_round_in_time(plan: Plan, placed: Placement, visit: Int) {
+  require placed.level < plan.services.size
+  require plan.services[placed.level].interval.is_no_longer_than(placed.task.interval)
+  require plan.services[placed.level].interval.unit == plan.services[0].interval.unit
+  require plan.services[placed.level].interval.count % plan.services[0].interval.count == 0
+  require plan.services[0].interval.unit is :days or plan.services[0].first_date.day <= 28
+  claim promises.is_done_again_in_time(plan, placed, visit)
+
+  (smallest, own) = (plan.services[0], plan.services[placed.level])
+  done = promises.date_of_visit(smallest, visit) else return
+  wait = (visit - smallest.first_visit) * smallest.interval.count
+  next = visit + own.interval.count / smallest.interval.count
+  prove next * smallest.interval.count == visit * smallest.interval.count + own.interval.count
+  calendar.waits_add_up(smallest.first_date, done, wait, own.interval.count, own.interval.unit)
+  prove promises.date_of_visit(smallest, next)
+    == calendar.later(done, own.interval.count, own.interval.unit)
+}
+
+proof fn all_keep_their_given_levels(own: GivenLevels, used: Levels, placements: [Placement]) {
+  require every placed in placements {
+    limit = placed.task.interval.limit_in(own.unit)
+    own.nested.intervals[0] <= limit
+      and used.is_level_for(placed.level, limit)
+      and used.intervals.has(own.nested.intervals[own.nested.level_for(limit)])
+  }
+
+  claim every placed in placements {
+    promises.is_largest_that_fits(used.intervals[placed.level], own, placed.task)
+  } by {
+    keeps_its_given_level(own, used, placed)
+  }
+}
+
+// Dropping the empty levels moves no task.
+proof fn keeps_its_given_level(own: GivenLevels, used: Levels, placed: Placement) {
+  spec limit = placed.task.interval.limit_in(own.unit)
+
+  require own.nested.intervals[0] <= limit, used.is_level_for(placed.level, limit)
+  require used.intervals.has(own.nested.intervals[own.nested.level_for(limit)])
+
+  claim promises.is_largest_that_fits(used.intervals[placed.level], own, placed.task)
+
+  levels.is_the_largest(used, placed.level, limit)
+}
