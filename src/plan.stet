@@ -49,9 +49,13 @@ pub fn Terms.starts_in_time_for(self, task: Task) -> Bool {
   @given is not some(own) or own.unit is :days or can_start_in_months(task, @start)
 }
 
+pub fn Terms.can_plan(self, task: Task) -> Bool {
+  @has_level_for(task) and @starts_in_time_for(task)
+}
+
 pub fn make(tasks: [Task], terms: Terms) -> Plan {
   require tasks.size >= 1
-  require every task in tasks { terms.has_level_for(task) and terms.starts_in_time_for(task) }
+  require every task in tasks { terms.can_plan(task) }
 
   // There is a plan for any such tasks, so the promises below are never kept by giving up.
   claim never panics
@@ -134,7 +138,7 @@ pub fn make(tasks: [Task], terms: Terms) -> Plan {
 }
 
 fn unit_for(tasks: [Task], terms: Terms) -> Unit {
-  require every task in tasks { terms.has_level_for(task) and terms.starts_in_time_for(task) }
+  require every task in tasks { terms.can_plan(task) }
   claim never panics
   claim if terms.given is some(own) { result == own.unit }
   claim terms.has_months or result is :days

@@ -158,8 +158,7 @@ test "two whole cycles of given levels leave no task waiting longer" (
 ) {
   start = start_at(offset)
   terms = Terms { start, max_levels: 4, given: given_levels(each("1m,2m,6m,1y", "1w,4w,12w,48w")) }
-  tasks = tasks_of(samples, start, false)
-    .filter(task => terms.has_level_for(task) and terms.starts_in_time_for(task))
+  tasks = tasks_of(samples, start, false).filter(task => terms.can_plan(task))
   if not tasks.is_empty() { expect_no_task_waits(make(tasks, terms), tasks, start) }
 }
 
@@ -213,8 +212,7 @@ test "no other starting point on given levels brings less forward" (
   start = start_at(offset)
   given = given_levels(each("1m,2m,6m", "1w,4w,12w"))
   terms = Terms { start, max_levels: 3, visit_minutes: each(0, 240), given }
-  tasks = tasks_of(samples, start, false)
-    .filter(task => terms.has_level_for(task) and terms.starts_in_time_for(task))
+  tasks = tasks_of(samples, start, false).filter(task => terms.can_plan(task))
   if not tasks.is_empty() { expect_least_early_labor(make(tasks, terms), terms) }
 }
 
@@ -263,8 +261,7 @@ test "a visit day changes only the starting point, to the best on that day" (
   given = each(none, some(given_levels("1m,2m,6m")))
   without = Terms { start, max_levels: 3, visit_minutes: each(0, 240), given }
   terms = Terms { ..without, visit_day: day }
-  tasks = tasks_of(samples, start, each(false, true))
-    .filter(task => terms.has_level_for(task) and terms.starts_in_time_for(task))
+  tasks = tasks_of(samples, start, each(false, true)).filter(task => terms.can_plan(task))
   if tasks.is_empty() { return }
 
   (plan, usual) = (make(tasks, terms), make(tasks, without))

@@ -6,7 +6,7 @@ pub proof fn visit_day_changes_no_level(tasks: [Task], terms: Terms) {
   spec without = Terms { ..terms, visit_day: none }
 
   require tasks.size >= 1
-  require every task in tasks { terms.has_level_for(task) and terms.starts_in_time_for(task) }
+  require every task in tasks { terms.can_plan(task) }
 
   claim if make(tasks, terms) returns made and make(tasks, without) returns usual {
     promises.have_the_same_levels(made, usual)
@@ -19,7 +19,7 @@ pub proof fn visit_day_leaves_other_plans_alone(tasks: [Task], terms: Terms) {
   spec without = Terms { ..terms, visit_day: none }
 
   require tasks.size >= 1
-  require every task in tasks { terms.has_level_for(task) and terms.starts_in_time_for(task) }
+  require every task in tasks { terms.can_plan(task) }
 
   claim if make(tasks, terms) returns made and make(tasks, without) returns usual {
     promises.takes_the_visit_day(usual, tasks, terms) or made == usual
@@ -40,7 +40,7 @@ proof fn levels_ignore_the_visit_day(tasks: [Task], terms: Terms) {
   spec unit = unit_for(tasks, terms)
 
   require tasks.size >= 1
-  require every task in tasks { terms.has_level_for(task) and terms.starts_in_time_for(task) }
+  require every task in tasks { terms.can_plan(task) }
 
   claim unit_for(tasks, without) == unit
   claim if levels_for(tasks, unit, terms) returns nested
