@@ -75,8 +75,8 @@ pub fn hours_a_year(minutes: Int, interval: Interval) -> F64 {
 }
 
 // Returns the labor of work that gives up its own interval and deadline for the service's.
-fn moved_labor(minutes: Int, own: Interval, deadline: Date, service: Service) -> Labor {
-  before = hours_a_year(minutes, own)
+fn moved_labor(minutes: Int, old_interval: Interval, deadline: Date, service: Service) -> Labor {
+  before = hours_a_year(minutes, old_interval)
   after = hours_a_year(minutes, service.interval)
   days_early = time.days_between(service.first_date, deadline)
   Labor { before, extra: after - before, early: after * F64(days_early) / interval.days_per_year }

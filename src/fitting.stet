@@ -4,11 +4,11 @@
 import ./interval { Interval, Unit }
 
 // A level of so many days or months is no longer than the task's interval, at their worst.
-pub spec fn fits(count: Int, unit: Unit, own: Interval) -> Bool {
-  match (unit, own.unit) {
-    (:days, :months) => count <= fewest_days(own.count)
-    (:months, :days) => most_days(count) <= own.count
-    else => count <= own.count
+pub spec fn fits(count: Int, unit: Unit, interval: Interval) -> Bool {
+  match (unit, interval.unit) {
+    (:days, :months) => count <= fewest_days(interval.count)
+    (:months, :days) => most_days(count) <= interval.count
+    else => count <= interval.count
   }
 }
 

@@ -33,7 +33,7 @@ pub fn Levels.level_for(self, interval: Count) -> Size {
   claim result < @intervals.size and @intervals[result] <= interval
   claim every higher in result + 1..@intervals.size { @intervals[higher] > interval }
 
-  @intervals.find_last_where(own => own <= interval) else panic("level 0 is often enough")
+  @intervals.find_last_where(count => count <= interval) else panic("level 0 is often enough")
 }
 
 pub spec fn Levels.is_level_for(self, level: Int, interval: Int) -> Bool {

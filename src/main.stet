@@ -50,7 +50,7 @@ spec fn are_as_asked(terms: Terms, options: Options) -> Bool {
     and terms.visit_minutes == options.visit_minutes
     and terms.visit_day == options.visit_day
     and if options.intervals is some(list) {
-      terms.given is some(own) and own.are_read_from(list)
+      terms.given is some(given_levels) and given_levels.are_read_from(list)
     } else {
       terms.given is none
     }
@@ -114,19 +114,19 @@ fn terms_of(options: Options) -> Terms {
   has_months = not options.days_only
   has_visit_day = options.visit_day is not none
   if has_visit_day and not has_months { fail Failure.visit_day_with_days_only }
-  own: GivenLevels? = if options.intervals is some(list) {
+  given_levels: GivenLevels? = if options.intervals is some(list) {
     given.parse(list, options.levels, has_months) catch e { fail Failure.bad_intervals(e) }
   } else {
     none
   }
 
-  if has_visit_day and own?.unit == :days { fail Failure.visit_day_with_levels_in_days }
+  if has_visit_day and given_levels?.unit == :days { fail Failure.visit_day_with_levels_in_days }
   Terms {
     start: options.start,
     max_levels: options.levels,
     has_months,
     visit_minutes: options.visit_minutes,
-    given: own,
+    given: given_levels,
     visit_day: options.visit_day,
   }
 }

@@ -33,20 +33,21 @@ pub data Terms {
   given: GivenLevels? = none,       // Without these, each transmitter's levels are chosen for it.
   visit_day: VisitDay? = none,      // Plans in months keep to this day, if their tasks can wait.
 }
-  where given is not some(own)
-    or (own.nested.intervals.size <= max_levels and (has_months or own.unit is :days))
+  where given is not some(given_levels)
+    or (given_levels.nested.intervals.size <= max_levels
+      and (has_months or given_levels.unit is :days))
 
 pub fn Terms.has_level_for(self, task: Task) -> Bool {
   claim result == promises.fits_a_level(task, self)
 
-  @given is not some(own) or own.nested.intervals[0] <= task.interval.limit_in(own.unit)
+  @given is not some(given) or given.nested.intervals[0] <= task.interval.limit_in(given.unit)
 }
 
 // Chosen levels can fall back on days, but given ones can't.
 pub fn Terms.starts_in_time_for(self, task: Task) -> Bool {
   claim result == not promises.is_due_before_any_visit(task, self)
 
-  @given is not some(own) or own.unit is :days or can_start_in_months(task, @start)
+  @given is not some(given) or given.unit is :days or can_start_in_months(task, @start)
 }
 
 pub fn Terms.can_plan(self, task: Task) -> Bool {
@@ -93,12 +94,12 @@ pub fn make(tasks: [Task], terms: Terms) -> Plan {
   nested = levels_for(tasks, unit, terms)
   prove every task in tasks { nested.intervals[0] <= task.interval.limit_in(unit) }
   placements = tasks.map(task => place(task, nested, unit))
-  prove if terms.given is some(own) {
+  prove if terms.given is some(given) {
     every placed in placements {
-      promises.is_largest_that_fits(nested.intervals[placed.level], own, placed.task)
+      promises.is_largest_that_fits(nested.intervals[placed.level], given, placed.task)
     }
   } by {
-    if terms.given is some(own) { all_keep_their_given_levels(own, nested, placements) }
+    if terms.given is some(given) { all_keep_their_given_levels(given, nested, placements) }
   }
 
   // Every level has a task, so it has a deadline, and its first date is in the calendar.
@@ -140,12 +141,12 @@ pub fn make(tasks: [Task], terms: Terms) -> Plan {
 fn unit_for(tasks: [Task], terms: Terms) -> Unit {
   require every task in tasks { terms.can_plan(task) }
   claim never panics
-  claim if terms.given is some(own) { result == own.unit }
+  claim if terms.given is some(given) { result == given.unit }
   claim terms.has_months or result is :days
   claim every task in tasks { task.interval.limit_in(result) >= 1 }
   claim every task in tasks { result is :days or can_start_in_months(task, terms.start) }
 
-  if terms.given is some(own) { return own.unit }
+  if terms.given is some(given) { return given.unit }
   if terms.has_months and tasks.all(task => suits_months(task, terms.start)) {
     :months
   } else {
@@ -189,7 +190,7 @@ fn can_wait_for(task: Task, day: VisitDay, start: Date) -> Bool {
 }
 
 fn levels_for(tasks: [Task], unit: Unit, terms: Terms) -> Levels {
-  require tasks.size >= 1, terms.given is not some(own) or unit == own.unit
+  require tasks.size >= 1, terms.given is not some(given) or unit == given.unit
   require every task in tasks {
     terms.has_level_for(task) and task.interval.limit_in(unit) >= 1
   }
@@ -201,19 +202,21 @@ fn levels_for(tasks: [Task], unit: Unit, terms: Terms) -> Levels {
     any task in tasks { result.is_level_for(level, task.interval.limit_in(unit)) }
   }
 
-  claim if terms.given is some(own) {
-    every count in result.intervals { own.nested.intervals.has(count) }
+  claim if terms.given is some(given) {
+    every count in result.intervals { given.nested.intervals.has(count) }
   }
 
-  claim if terms.given is some(own) {
+  claim if terms.given is some(given) {
     every task in tasks {
-      result.intervals.has(own.nested.intervals[own.nested.level_for(task.interval.limit_in(unit))])
+      result.intervals.has(
+        given.nested.intervals[given.nested.level_for(task.interval.limit_in(unit))]
+      )
     }
   }
 
   work = work_of(tasks, unit, terms.visit_minutes)
-  if terms.given is some(own) {
-    own.nested.used_by(work)
+  if terms.given is some(given) {
+    given.nested.used_by(work)
   } else {
     levels.choose(work, terms.max_levels)
   }
@@ -222,15 +225,20 @@ fn levels_for(tasks: [Task], unit: Unit, terms: Terms) -> Levels {
 // A given level keeps its number, even on a transmitter that has no use for the ones below it.
 fn number_of(nested: Levels, level: Size, terms: Terms) -> Size {
   require level < nested.intervals.size
-  require terms.given is not some(own) or own.nested.intervals.has(nested.intervals[level])
+  require terms.given is not some(given) or given.nested.intervals.has(nested.intervals[level])
   claim never panics
-  claim if terms.given is some(own) {
-    own.nested.intervals.get(result - 1) == nested.intervals[level]
+  claim if terms.given is some(given) {
+    given.nested.intervals.get(result - 1) == nested.intervals[level]
   } else {
     result == level + 1
   }
 
-  1 + if terms.given is some(own) { own.nested.level_for(nested.intervals[level]) } else { level }
+  1
+    + if terms.given is some(given) {
+      given.nested.level_for(nested.intervals[level])
+    } else {
+      level
+    }
 }
 
 // Making the visit is one more piece of work in the smallest service.

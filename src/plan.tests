@@ -108,7 +108,8 @@ fn later(from: Date, interval: Interval, times: Int = 1) -> Date {
 fn model_visits(intervals: [Interval], first: Date, number: Int, count: Size) -> List<Visit> {
   List.filled_by(count, i => {
     elapsed = (number + i) * intervals[0].count
-    level = intervals.find_last_where(own => elapsed % own.count == 0) else panic("level 0 fits")
+    level = intervals.find_last_where(interval => elapsed % interval.count == 0)
+      else panic("level 0 fits")
     Visit { on: later(first, intervals[0], i), level }
   })
 }
@@ -270,8 +271,8 @@ test "a visit day changes only the starting point, to the best on that day" (
       and model_start_on(day, usual, terms) is some(best) {
     expect (plan.services[0].first_visit, plan.services[0].first_date) == best
     expect plan.placements == usual.placements
-    expect plan.services.map(own => (own.number, own.interval))
-      == usual.services.map(own => (own.number, own.interval))
+    expect plan.services.map(service => (service.number, service.interval))
+      == usual.services.map(service => (service.number, service.interval))
   } else {
     expect plan == usual
   }

@@ -37,16 +37,16 @@ pub spec fn rows_for(converted: Conversion) -> [[[u8]]] {
 
 pub spec fn cells_for(transmitter: Str, made: Plan, placed: Placement) -> [[u8]] {
   smallest = made.services.first() else return []
-  own = made.services.get(placed.level) else return []
+  service = made.services.get(placed.level) else return []
   [
     transmitter.bytes,
     time.date_text(smallest.first_date),
     signed_decimal(smallest.first_visit),
     signed_decimal(made.cycle_length),
-    signed_decimal(own.number),
-    signed_decimal(own.interval.count),
-    if own.interval.unit is :days { "days".bytes } else { "months".bytes },
-    time.date_text(own.first_date),
+    signed_decimal(service.number),
+    signed_decimal(service.interval.count),
+    if service.interval.unit is :days { "days".bytes } else { "months".bytes },
+    time.date_text(service.first_date),
     placed.task.name.bytes,
     signed_decimal(placed.task.minutes),
   ]

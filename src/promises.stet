@@ -85,8 +85,8 @@ pub spec fn does_overdue_tasks_first(plan: Plan, start: Date) -> Bool {
 
 pub spec fn has_nested_levels(plan: Plan, max_levels: Int) -> Bool {
   1 <= plan.services.size <= max_levels and every i in 1..plan.services.size {
-    (below, own) = (plan.services[i - 1].interval, plan.services[i].interval)
-    own.unit == below.unit and own.count > below.count and own.count % below.count == 0
+    (below, above) = (plan.services[i - 1].interval, plan.services[i].interval)
+    above.unit == below.unit and above.count > below.count and above.count % below.count == 0
   }
 }
 
@@ -205,13 +205,13 @@ pub spec fn never_leaves_a_task_waiting(plan: Plan) -> Bool {
 pub spec fn is_done_again_in_time(plan: Plan, placed: Placement, visit: Int) -> Bool {
   opaque
   smallest = plan.services.first() else return false
-  own = plan.services.get(placed.level) else return false
-  if not is_part_of_visit(own, smallest, visit) { return true }
+  service = plan.services.get(placed.level) else return false
+  if not is_part_of_visit(service, smallest, visit) { return true }
   done = date_of_visit(smallest, visit) else return true
   due = calendar.later(done, placed.task.interval.count, placed.task.interval.unit) else return true
 
-  next = visit + own.interval.count / smallest.interval.count
-  is_part_of_visit(own, smallest, next)
+  next = visit + service.interval.count / smallest.interval.count
+  is_part_of_visit(service, smallest, next)
     and date_of_visit(smallest, next) is some(again)
     and done < again <= due
 }

@@ -74,10 +74,10 @@ fn task_table(made: Plan, start: Date) -> Text {
   var rows: List<List<Text>> = [["Task", "In levels", "First on", "Was due"]]
   top = made.services[made.services.size - 1].number
   for placed in made.placements.sorted_by(placed => placed.level) {
-    own = made.services[placed.level].number
+    lowest = made.services[placed.level].number
     rows.push([
       placed.task.name,
-      if own == top { "{own}" } else { "{own}-{top}" },
+      if lowest == top { "{lowest}" } else { "{lowest}-{top}" },
       "{made.services[placed.level].first_date}",
       due_text(placed.task, start),
     ])

@@ -73,39 +73,41 @@ proof fn task_comes_round_in_time(plan: Plan, placed: Placement, visit: Int) {
   require plan.services[0].interval.unit is :days or plan.services[0].first_date.day <= 28
   claim promises.is_done_again_in_time(plan, placed, visit)
 
-  (smallest, own) = (plan.services[0], plan.services[placed.level])
+  (smallest, service) = (plan.services[0], plan.services[placed.level])
   done = promises.date_of_visit(smallest, visit) else return
   wait = (visit - smallest.first_visit) * smallest.interval.count
-  next = visit + own.interval.count / smallest.interval.count
-  prove next * smallest.interval.count == visit * smallest.interval.count + own.interval.count
-  calendar.waits_add_up(smallest.first_date, done, wait, own.interval.count, own.interval.unit)
+  next = visit + service.interval.count / smallest.interval.count
+  prove next * smallest.interval.count == visit * smallest.interval.count + service.interval.count
+  calendar.waits_add_up(
+    smallest.first_date, done, wait, service.interval.count, service.interval.unit,
+  )
   prove promises.date_of_visit(smallest, next)
-    == calendar.later(done, own.interval.count, own.interval.unit)
+    == calendar.later(done, service.interval.count, service.interval.unit)
 }
 
-proof fn all_keep_their_given_levels(own: GivenLevels, used: Levels, placements: [Placement]) {
+proof fn all_keep_their_given_levels(given: GivenLevels, used: Levels, placements: [Placement]) {
   require every placed in placements {
-    limit = placed.task.interval.limit_in(own.unit)
-    own.nested.intervals[0] <= limit
+    limit = placed.task.interval.limit_in(given.unit)
+    given.nested.intervals[0] <= limit
       and used.is_level_for(placed.level, limit)
-      and used.intervals.has(own.nested.intervals[own.nested.level_for(limit)])
+      and used.intervals.has(given.nested.intervals[given.nested.level_for(limit)])
   }
 
   claim every placed in placements {
-    promises.is_largest_that_fits(used.intervals[placed.level], own, placed.task)
+    promises.is_largest_that_fits(used.intervals[placed.level], given, placed.task)
   } by {
-    keeps_its_given_level(own, used, placed)
+    keeps_its_given_level(given, used, placed)
   }
 }
 
 // Dropping the empty levels moves no task.
-proof fn keeps_its_given_level(own: GivenLevels, used: Levels, placed: Placement) {
-  spec limit = placed.task.interval.limit_in(own.unit)
+proof fn keeps_its_given_level(given: GivenLevels, used: Levels, placed: Placement) {
+  spec limit = placed.task.interval.limit_in(given.unit)
 
-  require own.nested.intervals[0] <= limit, used.is_level_for(placed.level, limit)
-  require used.intervals.has(own.nested.intervals[own.nested.level_for(limit)])
+  require given.nested.intervals[0] <= limit, used.is_level_for(placed.level, limit)
+  require used.intervals.has(given.nested.intervals[given.nested.level_for(limit)])
 
-  claim promises.is_largest_that_fits(used.intervals[placed.level], own, placed.task)
+  claim promises.is_largest_that_fits(used.intervals[placed.level], given, placed.task)
 
   levels.is_the_largest(used, placed.level, limit)
 }
