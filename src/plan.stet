@@ -89,51 +89,24 @@ pub fn make(tasks: [Task], terms: Terms) -> Plan {
       }
   }
 
-  start = terms.start
   unit = unit_for(tasks, terms)
   nested = levels_for(tasks, unit, terms)
-  prove every task in tasks { nested.intervals[0] <= task.interval.limit_in(unit) }
   placements = tasks.map(task => place(task, nested, unit))
-  prove if terms.given is some(given) {
-    every placed in placements {
-      promises.is_largest_that_fits(nested.intervals[placed.level], given, placed.task)
-    }
-  } by {
-    if terms.given is some(given) { all_keep_their_given_levels(given, nested, placements) }
-  }
 
   // Every level has a task, so it has a deadline, and its first date is in the calendar.
-  prove every level in 0..nested.intervals.size {
-    any task in tasks { nested.is_level_for(level, task.interval.limit_in(unit)) }
-  }
-
   prove every level in 0..nested.intervals.size {
     any placed in placements { placed.level == level }
   }
 
-  prove every count in nested.intervals { unit is :days or count <= interval.max_months }
-  carried = needs(placements, nested.intervals.size, unit, start, terms.visit_minutes)
+  carried = needs(placements, nested.intervals.size, unit, terms.start, terms.visit_minutes)
   day = visit_day_for(tasks, unit, terms)
-  first = entry.choose(nested, unit, carried, slots.on_or_after(start, unit), day)
+  first = entry.choose(nested, unit, carried, slots.on_or_after(terms.start, unit), day)
   services = List.filled_by(nested.intervals.size, level => {
     service_at(nested, unit, level, number_of(nested, level, terms), first)
   })
 
-  prove every placed in placements {
-    services[placed.level].first_date <= placed.task.deadline(start)
-  } by {
-    // The entry is in time by its slots, and so by its dates.
-    slots.keep_the_order_of_dates(
-      services[placed.level].first_date,
-      placed.task.deadline(start),
-      unit,
-    )
-  }
-
-  prove every service in services { service.first_date >= start } by {
-    // In the same way, no slot is before the start's.
-    slots.keep_the_order_of_dates(service.first_date, start, unit)
-  }
+  proof all_keep_their_given_levels(terms, nested, placements)
+  proof first_dates_are_in_time(services, placements, unit, terms.start)
 
   Plan { services, placements, cycle_length: cycle.length(nested) }
 }
@@ -197,6 +170,7 @@ fn levels_for(tasks: [Task], unit: Unit, terms: Terms) -> Levels {
 
   claim never panics
   claim result.intervals.size <= terms.max_levels
+  claim every count in result.intervals { unit is :days or count <= interval.max_months }
   claim every task in tasks { result.intervals[0] <= task.interval.limit_in(unit) }
   claim every level in 0..result.intervals.size {
     any task in tasks { result.is_level_for(level, task.interval.limit_in(unit)) }

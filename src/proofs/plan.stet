@@ -85,8 +85,8 @@ proof fn task_comes_round_in_time(plan: Plan, placed: Placement, visit: Int) {
     == calendar.later(done, service.interval.count, service.interval.unit)
 }
 
-proof fn all_keep_their_given_levels(given: GivenLevels, used: Levels, placements: [Placement]) {
-  require every placed in placements {
+proof fn all_keep_their_given_levels(terms: Terms, used: Levels, placements: [Placement]) {
+  require terms.given is not some(given) or every placed in placements {
     limit = placed.task.interval.limit_in(given.unit)
     given.nested.intervals[0] <= limit
       and used.is_level_for(placed.level, limit)
@@ -94,9 +94,10 @@ proof fn all_keep_their_given_levels(given: GivenLevels, used: Levels, placement
   }
 
   claim every placed in placements {
-    promises.is_largest_that_fits(used.intervals[placed.level], given, placed.task)
+    terms.given is not some(given)
+      or promises.is_largest_that_fits(used.intervals[placed.level], given, placed.task)
   } by {
-    keeps_its_given_level(given, used, placed)
+    if terms.given is some(given) { keeps_its_given_level(given, used, placed) }
   }
 }
 
@@ -110,4 +111,37 @@ proof fn keeps_its_given_level(given: GivenLevels, used: Levels, placed: Placeme
   claim promises.is_largest_that_fits(used.intervals[placed.level], given, placed.task)
 
   levels.is_the_largest(used, placed.level, limit)
+}
+
+// The starting point is chosen by slots, and what's in time by its slot is in time by its date.
+proof fn first_dates_are_in_time(
+  services: [Service],
+  placements: [Placement],
+  unit: Unit,
+  start: Date,
+) {
+  require every service in services {
+    slot = slots.on_or_before(service.first_date, unit)
+    slots.is_date_of(service.first_date, slot, unit) and slot >= slots.on_or_after(start, unit)
+  }
+
+  require every placed in placements {
+    placed.level < services.size
+      and slots.on_or_before(services[placed.level].first_date, unit)
+        <= slots.on_or_before(placed.task.deadline(start), unit)
+  }
+
+  claim every placed in placements {
+    services[placed.level].first_date <= placed.task.deadline(start)
+  } by {
+    slots.keep_the_order_of_dates(
+      services[placed.level].first_date,
+      placed.task.deadline(start),
+      unit,
+    )
+  }
+
+  claim every service in services { service.first_date >= start } by {
+    slots.keep_the_order_of_dates(service.first_date, start, unit)
+  }
 }
