@@ -2,9 +2,10 @@
 import printf
 import time { Date }
 import unicode
-import ./conversion { Conversion, Labor, hours_a_year, plan_labor, task_labor }
+import ./conversion { Conversion }
 import ./plan { Placement, Plan, Terms }
 import ./task { Task }
+import ./labor
 
 pub fn text(conversions: [Conversion], terms: Terms) -> Text {
   sections = conversions.map(converted => transmitter_section(converted, terms))
@@ -53,7 +54,7 @@ fn plan_parts(made: Plan, terms: Terms) -> List<Text> {
   }
 
   if not shortened(made).is_empty() { parts.push(shortened_table(made, start)) }
-  parts + [labor_lines(plan_labor(made, terms))]
+  parts + [labor_lines(labor.plan_labor(made, terms))]
 }
 
 fn level_table(made: Plan) -> Text {
@@ -100,7 +101,7 @@ fn shortened_table(made: Plan, start: Date) -> Text {
   var rows: List<List<Text>> = [["Shortened", "From", "To", "Extra hours a year"]]
   for placed in shortened(made) {
     service = made.services[placed.level]
-    extra = task_labor(placed.task, service, start).extra
+    extra = labor.task_labor(placed.task, service, start).extra
     rows.push([placed.task.name, "{placed.task.interval}", "{service.interval}", hours(extra)])
   }
 
@@ -110,7 +111,7 @@ fn shortened_table(made: Plan, start: Date) -> Text {
 fn too_frequent_table(tasks: [Task], start: Date) -> Text {
   var rows: List<List<Text>> = [["Too frequent for any level", "Every", "Next due", "Hours a year"]]
   for task in tasks {
-    yearly = hours_a_year(task.minutes, task.interval)
+    yearly = labor.hours_a_year(task.minutes, task.interval)
     rows.push([task.name, "{task.interval}", due_text(task, start), hours(yearly)])
   }
 
@@ -130,7 +131,7 @@ fn condition_table(converted: Conversion) -> Text {
   in_columns(rows)
 }
 
-fn labor_lines(labor: Labor) -> Text {
+fn labor_lines(labor: labor.Labor) -> Text {
   after = labor.before + labor.extra
   """
     Extra labor: {hours(labor.extra)} hours a year (from {hours(labor.before)} to {hours(after)})
@@ -139,10 +140,10 @@ fn labor_lines(labor: Labor) -> Text {
 }
 
 fn summary(conversions: [Conversion], terms: Terms) -> Text {
-  var labor = Labor {}, planned = 0, overdue = 0, shorter = 0
+  var fleet_labor = labor.Labor {}, planned = 0, overdue = 0, shorter = 0
   for converted in conversions {
     made = converted.plan else continue
-    labor.add(plan_labor(made, terms))
+    fleet_labor.add(labor.plan_labor(made, terms))
     planned += made.placements.size
     overdue += made.placements.count(placed => placed.task.is_overdue(terms.start))
     shorter += shortened(made).size
@@ -155,7 +156,7 @@ fn summary(conversions: [Conversion], terms: Terms) -> Text {
   }
 
   conditions = conversions.sum(converted => converted.conditions.size)
-  totals.add("Conditions that can't be expressed: {conditions}\n{labor_lines(labor)}")
+  totals.add("Conditions that can't be expressed: {conditions}\n{labor_lines(fleet_labor)}")
   section("Total for {conversions.size.with_noun("transmitter", "transmitters")}", [totals])
 }
 
