@@ -111,6 +111,7 @@ pub fn make(tasks: [Task], terms: Terms) -> Plan {
   Plan { services, placements, cycle_length: cycle.length(nested) }
 }
 
+// `report.days_note` relies on these being the only reasons to count days.
 fn unit_for(tasks: [Task], terms: Terms) -> Unit {
   require every task in tasks { terms.can_plan(task) }
   claim never panics

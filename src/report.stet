@@ -37,24 +37,30 @@ fn plan_parts(made: Plan, terms: Terms) -> List<Text> {
     task_table(made, start),
   ]
 
-  was_in_months = made.placements.all(placed => placed.task.interval.unit is :months)
-  could_choose_months = terms.has_months and terms.given is none
-  if was_in_months and could_choose_months and first.interval.unit is :days {
-    parts.push(
-      "This counts days, since work is due after the 28th. To keep months, start by the 28th."
-    )
-  }
-
-  if terms.visit_day is some(day)
-      and first.interval.unit is :months
-      and first.first_date.day != day {
-    parts.push(
-      "These visits aren't on day {day} of the month, since work is overdue or due before the first such day."
-    )
-  }
-
+  if days_note(made, terms) is some(note) { parts.push(note) }
+  if visit_day_note(made, terms) is some(note) { parts.push(note) }
   if not shortened(made).is_empty() { parts.push(shortened_table(made, start)) }
   parts + [labor_lines(labor.plan_labor(made, terms))]
+}
+
+// `plan.unit_for` gives days for four reasons: given levels, --days-only, a task in days, or work
+// that's due before months could start. A plan in days that has none of the first three has the
+// last, which is the only one that the user can't see.
+fn days_note(made: Plan, terms: Terms) -> Text? {
+  expects_months = terms.given is none
+    and terms.has_months
+    and made.placements.all(placed => placed.task.interval.unit is :months)
+  if not expects_months or made.services[0].interval.unit is :months { return none }
+  "This counts days, since work is due after the 28th. To keep months, start by the 28th."
+}
+
+// By `promises.keeps_to_the_visit_day`, a plan in months is off that day only if a task can't wait
+// for it. All its visits are on the same day of the month, so the first speaks for them.
+fn visit_day_note(made: Plan, terms: Terms) -> Text? {
+  day = try terms.visit_day
+  first = made.services[0]
+  if first.interval.unit is :days or first.first_date.day == day { return none }
+  "These visits aren't on day {day} of the month, since work is overdue or due before the first such day."
 }
 
 fn level_table(made: Plan) -> Text {
