@@ -1,7 +1,5 @@
 // What becomes of a transmitter's tasks.
-import time { Date }
-import ./interval { Interval }
-import ./plan { Plan, Service, Terms }
+import ./plan { Plan, Terms }
 import ./promises
 import ./task { Condition, Task, Transmitter }
 

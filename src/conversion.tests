@@ -1,3 +1,4 @@
+import time { Date }
 import ./helpers { date, given_levels, span }
 
 // Converts a transmitter that has one task.

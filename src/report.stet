@@ -3,9 +3,9 @@ import printf
 import time { Date }
 import unicode
 import ./conversion { Conversion }
+import ./labor { Labor, hours_a_year, plan_labor, task_labor }
 import ./plan { Placement, Plan, Terms }
 import ./task { Task }
-import ./labor
 
 pub fn text(conversions: [Conversion], terms: Terms) -> Text {
   sections = conversions.map(converted => transmitter_section(converted, terms))
@@ -40,7 +40,7 @@ fn plan_parts(made: Plan, terms: Terms) -> List<Text> {
   if days_note(made, terms) is some(note) { parts.push(note) }
   if visit_day_note(made, terms) is some(note) { parts.push(note) }
   if not shortened(made).is_empty() { parts.push(shortened_table(made, start)) }
-  parts + [labor_lines(labor.plan_labor(made, terms))]
+  parts + [labor_lines(plan_labor(made, terms))]
 }
 
 // `plan.unit_for` gives days for four reasons: given levels, --days-only, a task in days, or work
@@ -107,7 +107,7 @@ fn shortened_table(made: Plan, start: Date) -> Text {
   var rows: List<List<Text>> = [["Shortened", "From", "To", "Extra hours a year"]]
   for placed in shortened(made) {
     service = made.services[placed.level]
-    extra = labor.task_labor(placed.task, service, start).extra
+    extra = task_labor(placed.task, service, start).extra
     rows.push([placed.task.name, "{placed.task.interval}", "{service.interval}", hours(extra)])
   }
 
@@ -117,7 +117,7 @@ fn shortened_table(made: Plan, start: Date) -> Text {
 fn too_frequent_table(tasks: [Task], start: Date) -> Text {
   var rows: List<List<Text>> = [["Too frequent for any level", "Every", "Next due", "Hours a year"]]
   for task in tasks {
-    yearly = labor.hours_a_year(task.minutes, task.interval)
+    yearly = hours_a_year(task.minutes, task.interval)
     rows.push([task.name, "{task.interval}", due_text(task, start), hours(yearly)])
   }
 
@@ -137,7 +137,7 @@ fn condition_table(converted: Conversion) -> Text {
   in_columns(rows)
 }
 
-fn labor_lines(labor: labor.Labor) -> Text {
+fn labor_lines(labor: Labor) -> Text {
   after = labor.before + labor.extra
   """
     Extra labor: {hours(labor.extra)} hours a year (from {hours(labor.before)} to {hours(after)})
@@ -146,10 +146,10 @@ fn labor_lines(labor: labor.Labor) -> Text {
 }
 
 fn summary(conversions: [Conversion], terms: Terms) -> Text {
-  var fleet_labor = labor.Labor {}, planned = 0, overdue = 0, shorter = 0
+  var fleet_labor = Labor {}, planned = 0, overdue = 0, shorter = 0
   for converted in conversions {
     made = converted.plan else continue
-    fleet_labor.add(labor.plan_labor(made, terms))
+    fleet_labor.add(plan_labor(made, terms))
     planned += made.placements.size
     overdue += made.placements.count(placed => placed.task.is_overdue(terms.start))
     shorter += shortened(made).size
