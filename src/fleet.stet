@@ -65,22 +65,24 @@ pub fn Fleet.new() -> Fleet {
   Fleet {}
 }
 
-pub fn Fleet.add(edit self, good: GoodRow) {
-  claim @rows == old @rows + [good.row]
+pub fn Fleet.add(edit self, take good: GoodRow) {
+  claim @rows == old @rows + [old good.row]
 
   key = good.transmitter_key
+  spec added = good.row
   spec earlier = rows_of(@rows, key.bytes)
   edit transmitter = @by_key.get_or_insert(key, Transmitter { name: good.row.transmitter })
   add_work(edit transmitter, good, proof_only(earlier))
-  @rows = proof_only(@rows + [good.row])
+  @rows = proof_only(@rows + [added])
 }
 
-fn add_work(edit transmitter: Transmitter, good: GoodRow, earlier: ProofOnly<List<Row>>) {
+fn add_work(edit transmitter: Transmitter, take good: GoodRow, earlier: ProofOnly<List<Row>>) {
   proved require is_made_of(transmitter, earlier)
-  claim is_made_of(transmitter, earlier + [good.row]) and transmitter.name == old transmitter.name
+  claim is_made_of(transmitter, earlier + [old good.row])
+    and transmitter.name == old transmitter.name
 
-  if good.task is some(timed) { transmitter.tasks.push(timed) }
   if good.row.has_condition() { transmitter.conditions.push(good.row.to_condition()) }
+  if good.into_task() is some(timed) { transmitter.tasks.push(timed) }
 }
 
 // Returns the transmitters, and the tasks of each, in the order that they first appear.

@@ -73,6 +73,8 @@ pub type GoodRow {
     not @row.has_interval()
   }
 
+pub fn GoodRow.into_task(take self) -> Task? { @task }
+
 // The keys of each transmitter and task that has been named, even in a row that was refused.
 pub type SeenNames = Set<(Text, Text)>
 
