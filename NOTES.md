@@ -17,8 +17,7 @@
 ## Other rules
 
 ### Reading the list
-- One bad row refuses the whole list, and nothing is written. Every bad row is named, in line order, but broken quoting or a CR with no LF outside quotes stops the reading.
-- Cells may be separated by commas, semicolons, tabs or bars, whichever the header's six columns are. Headings may be in any case.
+- Every bad row is named, in line order, but broken quoting or a CR with no LF outside quotes stops the reading.
 - If the header repeats or lacks any of the six columns, all of those are named, and no other mistake is.
 - A last completion date after the start date is refused, and so is a task that's next due after the year 9999.
 - `last_done` and `minutes` are ignored for a task that has no interval.
@@ -32,7 +31,6 @@
 
 ### Planning
 - A month after January 31 is the last day of February.
-- If the start date is after the 28th and a task is due by the end of that month, its transmitter's chosen levels count days, and the report says why.
 - Chosen levels don't depend on what's due, except that a start after the 28th can make them count days. Of equally cheap levels, those with fewer visits win, and of equally cheap starting points, the lowest visit number.
 - The first visit is as late as the due dates and any `--visit-day` allow, even if that's more than one interval after the start date.
 - An interval of centuries doesn't mean "never", and is planned like any other. The time grows with the longest interval: in days, 9,999 years take about a second for each transmitter.
