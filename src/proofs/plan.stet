@@ -134,6 +134,7 @@ proof fn first_dates_are_in_time(
   claim every placed in placements {
     services[placed.level].first_date <= placed.task.deadline(start)
   } by {
+    // A slot that's no later than the deadline's has a date that's no later.
     slots.keep_the_order_of_dates(
       services[placed.level].first_date,
       placed.task.deadline(start),
@@ -142,6 +143,7 @@ proof fn first_dates_are_in_time(
   }
 
   claim every service in services { service.first_date >= start } by {
+    // In the same way, no slot is before the start's.
     slots.keep_the_order_of_dates(service.first_date, start, unit)
   }
 }
