@@ -49,7 +49,7 @@ Harbor TV gets a visit every month, in a cycle of 12 visits. The visits of a cyc
 
 Unless you give them, the levels are those that take the least labor a year. Each task goes into the largest level that comes round often enough, and is part of every larger service too. The heat exchanger was cleaned every 4 months, so it goes into the 3-month level. It's listed as *shortened*, and cleaning it more often is the *extra labor*. *Work brought forward* is the one-time cost of doing tasks before they were due.
 
-A task that's overdue goes into the very first visit, which is then on the start date. A condition, such as `emission below 80%`, has no place in a level, so the report lists it under "Can't be expressed". The report ends with the totals for all the transmitters.
+A planned task that's overdue goes into the very first visit, which is then on the start date. A condition, such as `emission below 80%`, has no place in a level, so the report lists it under "Can't be expressed". The report ends with the totals for all the transmitters.
 
 With chosen levels, a transmitter whose intervals are all in months or years is planned in calendar months, with visits no later than the 28th. Any other is planned in days, and months then count as short as they can be, with no leap days: 1 month is 28 days, 3 months are 89, a year is 365 and 10 years are 3,650. If you start after the 28th, a transmitter with work that's overdue or due by that month's end is planned in days too, and the report says why.
 
@@ -131,7 +131,7 @@ A quoted cell may have several lines, but two stray quotes, such as ditto or inc
 - Case is ignored in the same way for every language, so `Çamlıca` and `ÇAMLICA` stay apart.
 
 ## What's proved
-The compiler proves some rules for every input, while tests try the others on many inputs. In short, it's proved that no planned task's interval gets longer, that it's first done by its old due date or, if it's overdue, in the very first visit, that the levels nest, and that the plan file holds those plans. That a plan is the cheapest, and all that the report says, are only tested. To check both kinds, run `stet prove --thorough` and then `stet test --thorough --scripts`.
+The compiler proves some rules for every input, while tests try the others on many inputs. In short, it's proved that no planned task's interval gets longer, and that it's first done by its old due date, or in the very first visit if it's overdue. It's also proved that the levels nest, and that the plan file holds those plans. That a plan is the cheapest, and all that the report says, are only tested. To check both kinds, run `stet prove --thorough` and then `stet test --thorough --scripts`.
 
 The rules below hold for every list that's accepted, from the text that's read to the plan file that's saved, apart from [the gaps below](#whats-only-tested). The claims in [src/main.stet](src/main.stet) join the parts.
 
